@@ -1,0 +1,65 @@
+// A piece in its place on the table, and the room that it takes up there.
+import ./centerline { Frame }
+import ./pieces { Piece }
+import ./pose { Pose }
+
+// A train needs this many height steps between its own rails and any that pass over it.
+pub const headroom = 2
+
+// Track is 60 mm wide, so two pieces overlap if their middles come nearer than this.
+const clearance_mm = 70
+
+// A place seen from above, in whole millimeters.
+pub data Spot { x: Int, y: Int }
+
+pub fn Spot.is_within(self, mm: Int, other: Spot) -> Bool {
+  (@x - other.x) * (@x - other.x) + (@y - other.y) * (@y - other.y) < mm * mm
+}
+
+pub type Laid {
+  pub readonly piece: Piece,
+  pub readonly from: Pose,
+  pub readonly to: Pose,
+  // These follow the middle of the piece, at most 25 mm apart.
+  pub readonly spots: List<Spot>,
+}
+  claim @to == @from.then(@piece.move())
+
+pub fn Laid.new(from: Pose, piece: Piece) -> Laid {
+  claim result.from == from and result.piece == piece
+
+  spots = List.filled_by(9, i => spot_under(centerline.along(from, piece, F64(i) / 8.0)))
+  Laid { piece, from, to: from.then(piece.move()), spots }
+}
+
+fn spot_under(frame: Frame) -> Spot { Spot { x: to_mm(frame.at.x), y: to_mm(frame.at.y) } }
+
+fn to_mm(cm: F64) -> Int {
+  (cm * 10.0).round().to_int() else panic("a piece is impossibly far away")
+}
+
+pub fn Laid.along(self, share: F64) -> Frame { centerline.along(@from, @piece, share) }
+pub fn Laid.low(self) -> Int { min(@from.height, @to.height) }
+pub fn Laid.high(self) -> Int { max(@from.height, @to.height) }
+
+pub fn Laid.comes_within(self, mm: Int, center: Spot) -> Bool {
+  @spots.any(spot => spot.is_within(mm, center))
+}
+
+pub fn Laid.overlaps(self, other: Laid) -> Bool {
+  other.spots.any(spot => @comes_within(clearance_mm, spot))
+}
+
+// Whether a train on one of the pieces would hit the other. A ramp is judged by its worse end.
+pub fn Laid.blocks(self, other: Laid) -> Bool {
+  claim result
+    == (@overlaps(other) and not (is_two_steps_over(self, other) or is_two_steps_over(other, self)))
+
+  max(@low() - other.high(), other.low() - @high()) < headroom and @overlaps(other)
+}
+
+pub spec fn is_two_steps_over(upper: Laid, lower: Laid) -> Bool {
+  every top in [upper.from.height, upper.to.height] {
+    top >= lower.from.height + 2 and top >= lower.to.height + 2
+  }
+}
