@@ -63,3 +63,10 @@ pub spec fn is_two_steps_over(upper: Laid, lower: Laid) -> Bool {
     top >= lower.from.height + 2 and top >= lower.to.height + 2
   }
 }
+
+// Whether the piece ends close enough to touch the start, and within an eighth of its heading.
+pub fn Laid.noses_up_to_start(self) -> Bool {
+  @to.heading is 7 | 0 | 1
+    and @spots.last() is some(end)
+    and end.is_within(clearance_mm, Spot { x: 0, y: 0 })
+}

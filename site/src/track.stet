@@ -1,0 +1,145 @@
+// A track that could really be built. Whatever changes one has to make a new one with `build`.
+import ./laid { Laid, Spot, is_two_steps_over }
+import ./level { Level, Station }
+import ./pieces { Kind, Piece, closes, end_of }
+import ./pose { Pose, start }
+
+pub type Obstacle = ground | edge | peak | station | lake
+
+// Why a row of pieces can't be built. Positions in the row count from 0.
+pub type Fault =
+  | none_left(Kind)
+  | hits(at: Int, obstacle: Obstacle)
+  | no_headroom(at: Int, earlier: Int)
+
+pub type Track {
+  pub readonly level: Level,
+  pub readonly pieces: List<Piece>,
+  pub readonly laid: List<Laid>,
+  pub readonly end: Pose,
+}
+  claim is_joined(@laid, @pieces)
+  claim @end == end_of(@pieces) and (@laid.is_empty() or @laid[@laid.size - 1].to == @end)
+  // It uses only pieces that are in the box.
+  claim every kind: Kind {
+    @pieces.count(piece => piece.kind == kind) <= @level.stock.count(kind)
+  }
+  // It stays above ground and on the table, and runs into nothing there.
+  claim every it in @laid { it.low() >= 0 and obstacle_to(it, @level) is none }
+  // Wherever it overlaps itself, other than at a joint, one piece is two steps above the other.
+  claim every later in 0..@laid.size {
+    every earlier in 0..later { has_headroom(@laid, earlier, later) }
+  }
+
+// Each piece begins exactly where the one before it ends.
+spec fn is_joined(laid: [Laid], pieces: [Piece]) -> Bool {
+  laid.size == pieces.size and every i in 0..laid.size {
+    laid[i].piece == pieces[i] and laid[i].from == (if i == 0 { start } else { laid[i - 1].to })
+  }
+}
+
+spec fn has_headroom(laid: [Laid], earlier: Int, later: Int) -> Bool {
+  require 0 <= earlier < later < laid.size
+
+  (a, b) = (laid[earlier], laid[later])
+  are_neighbors(laid, earlier, later)
+    or is_two_steps_over(a, b)
+    or is_two_steps_over(b, a)
+    or not a.overlaps(b)
+}
+
+pub fn build(level: Level, pieces: [Piece]) -> Track {
+  claim if succeeds { result.pieces == pieces and identical(result.level, level) }
+
+  for kind in Kind.all {
+    if level.stock.spare(kind, pieces) < 0 { fail Fault.none_left(kind) }
+  }
+
+  laid = lay_out(pieces)
+  if first_fault(level, laid) is some(fault) { fail fault }
+  Track { level, pieces, laid, end: end_of(pieces) }
+}
+
+// Puts each piece where it would go, whatever is in its way.
+pub fn lay_out(pieces: [Piece]) -> List<Laid> {
+  claim is_joined(result, pieces)
+  claim if pieces.size > 0 { result[pieces.size - 1].to == end_of(pieces) }
+
+  var laid = List<Laid>(), joint = start
+  for at, piece in pieces {
+    invariant is_joined(laid, pieces[..at])
+    invariant joint == (if at == 0 { start } else { laid[at - 1].to })
+    invariant joint == end_of(pieces[..at])
+
+    laid.push(Laid(joint, piece))
+    joint = joint.then(piece.move())
+  }
+
+  laid
+}
+
+fn first_fault(level: Level, laid: [Laid]) -> Fault? {
+  claim (result is none) == every at in 0..laid.size {
+    obstacle_to(laid[at], level) is none
+      and every earlier in 0..at { has_headroom(laid, earlier, at) }
+  }
+
+  for at, piece in laid {
+    if obstacle_to(piece, level) is some(obstacle) { return Fault.hits(at, obstacle) }
+    for earlier in 0..at {
+      if not are_neighbors(laid, earlier, at) and laid[earlier].blocks(piece) {
+        return Fault.no_headroom(at, earlier)
+      }
+    }
+  }
+
+  none
+}
+
+fn obstacle_to(laid: Laid, level: Level) -> Obstacle? {
+  if laid.low() < 0 { return :ground }
+  if not level.tabletop.holds(laid) { return :edge }
+  if level.peaks.any(peak => peak.touches(laid)) { return :peak }
+  if level.stations.any(station => station.platform().touches(laid)) { return :station }
+  if laid.low() == 0 and level.lakes.any(lake => lake.touches(laid)) { return :lake }
+  none
+}
+
+// Pieces that follow each other touch without crossing. So do the track's two ends when the last
+// piece runs up to the start, even if it misses, since otherwise a near miss couldn't be laid.
+fn are_neighbors(laid: [Laid], earlier: Int, later: Int) -> Bool {
+  later == earlier + 1
+    or (earlier == 0 and later == laid.size - 1 and laid[later].noses_up_to_start())
+}
+
+pub fn Track.spare(self, kind: Kind) -> Int { @level.stock.spare(kind, @pieces) }
+pub fn Track.spare_total(self) -> Int { @level.stock.total() - @pieces.size }
+pub fn Track.serves(self, station: Station) -> Bool { @laid.any(it => station.is_beside(it)) }
+
+pub fn Track.is_closed(self) -> Bool {
+  // The last piece ends with just the position, heading and height that the first begins with.
+  claim result == (@laid.size > 0 and @laid[@laid.size - 1].to == @laid[0].from)
+
+  // A train that goes round comes down as far as it went up, and has turned whole circles.
+  claim if result {
+    @pieces.count(piece => piece == :up) == @pieces.count(piece => piece == :down)
+      and @pieces.sum(piece => piece.turn).floor_mod(8) == 0
+  }
+
+  closes(@pieces)
+}
+
+pub fn Track.is_finished(self) -> Bool {
+  claim result
+    == (@is_closed()
+      and (every kind: Kind {
+        @pieces.count(piece => piece.kind == kind) == @level.stock.count(kind)
+      })
+      and every station in @level.stations {
+        any it in @laid { station.is_beside(it) }
+      })
+
+  @is_closed()
+    and Kind.all.all(kind => @spare(kind) == 0)
+    and @level.stations.all(station => @serves(station))
+}
