@@ -116,6 +116,10 @@ pub fn Track.spare(self, kind: Kind) -> Int { @level.stock.spare(kind, @pieces) 
 pub fn Track.spare_total(self) -> Int { @level.stock.total() - @pieces.size }
 pub fn Track.serves(self, station: Station) -> Bool { @laid.any(it => station.is_beside(it)) }
 
+pub fn Track.missed_stations(self) -> List<Station> {
+  @level.stations.filter(station => not @serves(station))
+}
+
 pub fn Track.is_closed(self) -> Bool {
   // The last piece ends with just the position, heading and height that the first begins with.
   claim result == (@laid.size > 0 and @laid[@laid.size - 1].to == @laid[0].from)
