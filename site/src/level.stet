@@ -1,6 +1,7 @@
 // What a puzzle is made of: a box of pieces, and a round table with a landscape on it.
 import ./laid { Laid, Spot }
 import ./pieces { Kind, Piece }
+import ./vector { Vector }
 
 // How many pieces of each kind a box holds when it's full.
 pub data Stock { curves: Size = 0, straights: Size = 0, shorts: Size = 0, ramps: Size = 0 }
@@ -26,14 +27,15 @@ pub data Circle { x: Int, y: Int, radius: Int }
 
 const half_track_mm = 30
 
-fn Circle.center(self) -> Spot { Spot { x: @x * 10, y: @y * 10 } }
+pub fn Circle.middle(self) -> Vector { Vector { x: F64(@x), y: F64(@y) } }
+fn Circle.spot(self) -> Spot { Spot { x: @x * 10, y: @y * 10 } }
 
 pub fn Circle.touches(self, laid: Laid) -> Bool {
-  laid.comes_within(@radius * 10 + half_track_mm, @center())
+  laid.comes_within(@radius * 10 + half_track_mm, @spot())
 }
 
 pub fn Circle.holds(self, laid: Laid) -> Bool {
-  laid.spots.all(spot => spot.is_within(@radius * 10 - half_track_mm, @center()))
+  laid.spots.all(spot => spot.is_within(@radius * 10 - half_track_mm, @spot()))
 }
 
 pub data Station { key name: Text, x: Int, y: Int, height: Int }
@@ -49,7 +51,7 @@ pub fn Station.is_beside(self, laid: Laid) -> Bool {
 
   laid.low() == @height
     and laid.high() == @height
-    and laid.comes_within(station_reach * 10, @platform().center())
+    and laid.comes_within(station_reach * 10, @platform().spot())
 }
 
 pub data Level {

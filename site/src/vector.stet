@@ -9,3 +9,14 @@ pub fn toward(angle: F64, length: F64) -> Vector {
 
 // How far apart two places are when they're seen from above.
 pub fn Vector.distance(self, other: Vector) -> F64 { (@x - other.x).hypot(@y - other.y) }
+
+pub fn Vector.raised(self, height: F64) -> Vector { Vector { ..self, z: @z + height } }
+pub fn Vector.dot(self, other: Vector) -> F64 { @x * other.x + @y * other.y + @z * other.z }
+
+pub fn Vector.cross(self, other: Vector) -> Vector {
+  Vector {
+    x: @y * other.z - @z * other.y,
+    y: @z * other.x - @x * other.z,
+    z: @x * other.y - @y * other.x,
+  }
+}
