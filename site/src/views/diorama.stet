@@ -1,10 +1,11 @@
 // Paints the model railway.
 import ../scene/camera { Camera, Sprite }
 import ../scene/landscape
+import ../scene/track_model
 import ../track { Track }
 
 pub view Diorama(track: Track, camera: Camera) {
-  live solids = landscape.solids(track)
+  live solids = landscape.solids(track) + track_model.solids(track)
   live sprites = camera.sprites(@solids)
 
   <g class="diorama" stroke-linejoin="round">
