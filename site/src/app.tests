@@ -1,5 +1,35 @@
 import test_tabs { css, open_tab }
+import ./page_helpers { lay, spares }
 
 with test_tabs
 
-test "the table is drawn" { expect open_tab("/").count(css(".diorama path")) > 100 }
+test "pieces come out of the box and go back into it" {
+  tab = open_tab("/")
+  expect spares(tab) == "×4 ×2 ×0 ×1" and tab.is_disabled("Short")
+  lay(tab, "SDL")
+  expect spares(tab) == "×3 ×1 ×0 ×0" and tab.is_disabled("Up")
+  tab.click("Take back")
+  expect spares(tab) == "×4 ×1 ×0 ×0"
+  for _ in 0..9 { tab.click("Take back") }
+  expect spares(tab) == "×8 ×4 ×0 ×2" and tab.is_disabled("Take back")
+}
+
+test "starting over can be undone and redone" {
+  tab = open_tab("/")
+  lay(tab, "SD")
+  tab.click("Start over")
+  expect spares(tab) == "×4 ×2 ×0 ×1"
+  tab.click("Undo")
+  expect spares(tab) == "×4 ×1 ×0 ×0"
+  tab.click("Redo")
+  expect spares(tab) == "×4 ×2 ×0 ×1" and tab.is_disabled("Redo")
+}
+
+test "a piece that doesn't fit stays in the box, and the page says why" {
+  tab = open_tab("/")
+  lay(tab, "RR")
+  expect tab.texts(css(".refusal p")) == ["Piece 9 would run into a mountain."]
+  expect spares(tab) == "×3 ×2 ×0 ×1"
+  tab.click("Undo")
+  expect tab.count(css(".refusal p")) == 0 and tab.is_disabled("Undo")
+}

@@ -1,0 +1,47 @@
+.stage {
+  grid-area: stage;
+  position: relative;
+  overflow: hidden;
+  border-radius: 1rem;
+  background: linear-gradient(#a9d6ea, #dcedef 55%, #f3ecd9);
+}
+
+.window { position: absolute; inset: 0; }
+.scene { user-select: none; }
+
+.viewpoint {
+  position: absolute;
+  left: 0.6rem;
+  bottom: 0.6rem;
+  display: flex;
+  gap: 0.9rem;
+  padding: 0.3rem 0.75rem;
+  border-radius: 2rem;
+  background: #fffd;
+}
+
+.viewpoint label {
+  display: flex;
+  align-items: center;
+  gap: 0.45rem;
+  font-size: 0.8rem;
+  font-weight: 600;
+}
+
+.viewpoint [type="range"] { width: 7rem; }
+
+.refusal {
+  position: absolute;
+  inset: 0.6rem 0.6rem auto;
+  display: grid;
+  justify-items: center;
+  pointer-events: none;
+}
+
+.refusal p {
+  padding: 0.45rem 0.9rem;
+  border-radius: 0.6rem;
+  background: var(--red);
+  color: white;
+  font-weight: 600;
+}

@@ -1,0 +1,43 @@
+// The table, and the controls for looking at it.
+import extra/zoomable { Zoomable }
+import ../explain { explain }
+import ../game
+import ../scene/camera { Camera, Viewpoint }
+import ./diorama { Diorama }
+
+var turn = -15.0
+var is_from_above = false
+
+live viewpoint = if @is_from_above {
+  Viewpoint { turn: @turn, tilt: 90.0 }
+} else {
+  Viewpoint { turn: @turn }
+}
+
+live camera = Camera(game.railway.level.tabletop, @viewpoint)
+
+pub view Stage() {
+  <section class="stage" aria-label="The table">
+    <div class="window">
+      <Zoomable key={game.railway.level.id} label="The railway" fills most={4.0}>
+        <svg
+          class="scene"
+          viewBox="-500 -420 1000 800"
+          role="img"
+          aria-label="A model of the railway"
+        >
+          <Diorama track={game.railway} camera={@camera}/>
+        </svg>
+      </Zoomable>
+    </div>
+    <div class="viewpoint">
+      <label>"Turn" <input type="range" min="-180" max="180" step="5" value={edit @turn}/></label>
+      <label>
+        <input type="checkbox" role="switch" checked={edit @is_from_above}/>"From above"
+      </label>
+    </div>
+    <div class="refusal" role="alert">
+      if game.refusal is some(refusal) { <p>{explain(refusal.fault)}</p> }
+    </div>
+  </section>
+}
