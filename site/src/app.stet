@@ -1,3 +1,4 @@
+import ./views/report { Report }
 import ./views/stage { Stage }
 import ./views/tray { Tray }
 
@@ -9,6 +10,7 @@ view Page() {
     <main>
       <Tray/>
       <Stage/>
+      <Report/>
     </main>
   </div>
 }

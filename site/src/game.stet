@@ -13,6 +13,11 @@ pub var history = undo.History<Track>.new()
 // The latest change, if it couldn't be made.
 pub var refusal: Refusal? = none
 
+// The piece in the box that the pointer is resting on.
+pub var considered: Piece? = none
+
+pub fn consider(piece: Piece?) { @considered = piece }
+
 fn opening(level: Level) -> Track {
   build(level, level.opening) catch _ { panic("a box's opening can't be built") }
 }
@@ -32,6 +37,10 @@ fn settle() { @refusal = none }
 
 // The row that laying this piece would make.
 pub fn row_with(piece: Piece) -> List<Piece> { @railway.pieces + [piece] }
+
+pub fn can_supply(piece: Piece) -> Bool {
+  @railway.level.stock.spare(piece.kind, row_with(piece)) >= 0
+}
 
 pub fn lay(piece: Piece) { rebuild(row_with(piece)) }
 

@@ -4,6 +4,8 @@ import ../explain { explain }
 import ../game
 import ../scene/camera { Camera, Viewpoint }
 import ./diorama { Diorama }
+import ./ghosts { Ghosts }
+import ./markers { Compass, GapMarker, StationSign }
 
 var turn = -15.0
 var is_from_above = false
@@ -27,6 +29,8 @@ pub view Stage() {
           aria-label="A model of the railway"
         >
           <Diorama track={game.railway} camera={@camera}/>
+          <Plans/>
+          <Markers/>
         </svg>
       </Zoomable>
     </div>
@@ -40,4 +44,21 @@ pub view Stage() {
       if game.refusal is some(refusal) { <p>{explain(refusal.fault)}</p> }
     </div>
   </section>
+}
+
+view Plans() {
+  if game.considered is some(piece) and game.can_supply(piece) {
+    <Ghosts row={game.row_with(piece)} railway={game.railway} tone={:planned} camera={@camera}/>
+  }
+  if game.refusal is some(refusal) {
+    <Ghosts row={refusal.pieces} railway={game.railway} tone={:refused} camera={@camera}/>
+  }
+}
+
+view Markers() {
+  <Compass tabletop={game.railway.level.tabletop} camera={@camera}/>
+  for station in game.railway.level.stations {
+    <StationSign station={station} is_served={game.railway.serves(station)} camera={@camera}/>
+  }
+  if not game.railway.is_closed() { <GapMarker end={game.railway.end} camera={@camera}/> }
 }

@@ -54,8 +54,10 @@ view Compartment(kind: Kind) {
       <button
         class="plain piece"
         aria-label={label(piece)}
-        disabled={@spare == 0}
+        disabled={not game.can_supply(piece)}
         on.click={game.lay(piece)}
+        on.pointerenter={if not event.touch { game.consider(piece) }}
+        on.pointerleave={game.consider(none)}
       >
         <PieceIcon piece={piece}/>
         <span>{label(piece)}</span>

@@ -1,0 +1,3 @@
+.ghosts { pointer-events: none; stroke-width: 2; stroke-linejoin: round; }
+.ghosts-planned { fill: #fff8; stroke: var(--blue); }
+.ghosts-refused { fill: #e5484d66; stroke: var(--red); }

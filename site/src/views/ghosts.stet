@@ -1,0 +1,16 @@
+// Outlines of pieces that aren't on the table, to show what a change would do.
+import ../pieces { Piece }
+import ../scene/camera { Camera }
+import ../scene/track_model { outline }
+import ../track { Track, lay_out }
+
+pub type Tone = planned | refused
+
+// Draws the pieces of `row` that `railway` doesn't already have in the same place.
+pub view Ghosts(row: [Piece], railway: Track, tone: Tone, camera: Camera) {
+  live moved = lay_out(row).filter(laid => not railway.laid.has(laid))
+
+  <g class="ghosts ghosts-{tone.name}">
+    for i, laid in @moved key i { <path d={camera.outline(outline(laid))}/> }
+  </g>
+}

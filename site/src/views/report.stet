@@ -1,0 +1,70 @@
+// What's left to do: the gap's gauges, and the goals of the box.
+import icons { Icon }
+import ../game
+import ../gap { Gap, measure }
+import ../scene/solid { height_color }
+
+pub view Report() {
+  live level = game.railway.level
+
+  <aside class="report">
+    <hgroup>
+      <h2>{@level.name}</h2>
+      <p>{@level.blurb}</p>
+    </hgroup>
+    <section class="panel">
+      if game.railway.pieces.is_empty() {
+        <h3>"No track yet"</h3>
+        <p>"Choose a piece from the box. It goes down at the flag."</p>
+      } else if game.railway.is_closed() {
+        <h3>"Closed, but not finished"</h3>
+        <p>"The ends meet. The train will run once everything below is ticked."</p>
+      } else {
+        <h3>"The gap to the flag"</h3>
+        <Gauges gap={measure(game.railway.end)}/>
+      }
+    </section>
+    <Goals/>
+  </aside>
+}
+
+view Gauges(gap: Gap) {
+  <dl class="gauges" aria-live="polite">
+    <div class.met={gap.is_in_place()}>
+      <dt>"Position"</dt>
+      <dd>{gap.distance_text()}</dd>
+      for leg in gap.exact_texts() { <dd class="exact">{leg}</dd> }
+    </div>
+    <div class.met={gap.eighths_left == 0}><dt>"Heading"</dt><dd>{gap.turn_text()}</dd></div>
+    <div class.met={gap.steps_down == 0}><dt>"Height"</dt><dd>{gap.height_text()}</dd></div>
+  </dl>
+}
+
+view Goals() {
+  live level = game.railway.level
+
+  <ul class="goals" aria-label="Goals">
+    <Goal is_met={game.railway.spare_total() == 0}>
+      "Lay every piece " <small>"{game.railway.pieces.size} of {@level.stock.total()}"</small>
+    </Goal>
+    for station in @level.stations {
+      color = height_color(station.height)
+      <Goal is_met={game.railway.serves(station)}>
+        "Pass {station.name} "
+        <small style.background-color="hsl({color.hue} {color.saturation}% {color.lightness}%)">
+          "height {station.height}"
+        </small>
+      </Goal>
+    }
+    <Goal is_met={game.railway.is_closed()}>"Close the circuit"</Goal>
+  </ul>
+}
+
+view Goal(is_met: Bool, children: view()) {
+  <li class.met={is_met}>
+    <span class="tick" role="img" aria-label={if is_met { "Done" } else { "To do" }}>
+      if is_met { <Icon name={icons.check}/> }
+    </span>
+    children()
+  </li>
+}
