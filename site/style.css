@@ -11,7 +11,9 @@
   --blue: #1d5fc4;
 }
 
-body { background: var(--paper); }
+body, .page { background: var(--paper); }
+h2, h3 { font-family: var(--font-heading); }
+h1, h2, h3, p { margin: 0; }
 
 .page {
   display: grid;
@@ -39,6 +41,6 @@ main {
   display: grid;
   grid-template:
     "tray stage report" minmax(0, 1fr)
-    "tray strip report" auto / 14.5rem minmax(0, 1fr) 18rem;
+    "strip strip strip" auto / 14.5rem minmax(0, 1fr) 18rem;
   gap: 0.6rem 1rem;
 }

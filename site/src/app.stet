@@ -1,5 +1,6 @@
 import ./views/report { Report }
 import ./views/stage { Stage }
+import ./views/strip { Strip }
 import ./views/tray { Tray }
 
 view Page() {
@@ -10,6 +11,7 @@ view Page() {
     <main>
       <Tray/>
       <Stage/>
+      <Strip/>
       <Report/>
     </main>
   </div>

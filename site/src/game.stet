@@ -3,12 +3,23 @@ import extra/undo
 import ./level { Level }
 import ./levels
 import ./pieces { Piece }
+import ./swap { Swap, swapped }
 import ./track { Fault, Track, build }
+
+// Where the next piece from the box goes.
+pub type Cursor = at_end | instead_of(Size) | before(Size)
 
 pub data Refusal { pieces: List<Piece>, fault: Fault }
 
 pub var railway = opening(levels.all[0])
 pub var history = undo.History<Track>.new()
+
+pub var cursor = Cursor.at_end
+
+pub live selected: Size? = match @cursor {
+  :at_end => none
+  :instead_of(at) | :before(at) => at
+}
 
 // The latest change, if it couldn't be made.
 pub var refusal: Refusal? = none
@@ -33,10 +44,31 @@ pub fn rebuild(pieces: [Piece]) {
   settle()
 }
 
-fn settle() { @refusal = none }
+// Forgets whatever referred to the track as it was.
+fn settle() {
+  @refusal = none
+  @cursor = :at_end
+}
+
+pub fn move_cursor(to: Cursor) {
+  @cursor = to
+  @refusal = none
+}
+
+pub fn toggle_selection(at: Size) {
+  move_cursor(if @selected == at { :at_end } else { :instead_of(at) })
+}
 
 // The row that laying this piece would make.
-pub fn row_with(piece: Piece) -> List<Piece> { @railway.pieces + [piece] }
+pub fn row_with(piece: Piece) -> List<Piece> {
+  change: Swap = match @cursor {
+    :at_end => :insert(@railway.pieces.size, piece)
+    :instead_of(at) => :exchange(at, piece)
+    :before(at) => :insert(at, piece)
+  }
+
+  swapped(@railway.pieces, [change])
+}
 
 pub fn can_supply(piece: Piece) -> Bool {
   @railway.level.stock.spare(piece.kind, row_with(piece)) >= 0
@@ -44,8 +76,10 @@ pub fn can_supply(piece: Piece) -> Bool {
 
 pub fn lay(piece: Piece) { rebuild(row_with(piece)) }
 
+// Puts the selected piece back in the box, or else the last one.
 pub fn take_back() {
-  if not @railway.pieces.is_empty() { rebuild(@railway.pieces[..@railway.pieces.size - 1].list()) }
+  if @railway.pieces.is_empty() { return }
+  rebuild(swapped(@railway.pieces, [:remove(@selected else (@railway.pieces.size - 1))]))
 }
 
 pub fn start_over() { rebuild(copy @railway.level.opening) }

@@ -5,6 +5,7 @@ import ../game
 import ../scene/camera { Camera, Viewpoint }
 import ./diorama { Diorama }
 import ./ghosts { Ghosts }
+import ./handles { Handles }
 import ./markers { Compass, GapMarker, StationSign }
 
 var turn = -15.0
@@ -30,6 +31,7 @@ pub view Stage() {
         >
           <Diorama track={game.railway} camera={@camera}/>
           <Plans/>
+          <Handles camera={@camera}/>
           <Markers/>
         </svg>
       </Zoomable>

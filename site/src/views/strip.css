@@ -1,0 +1,33 @@
+.strip { grid-area: strip; min-height: 6.4rem; }
+
+.caption {
+  display: flex;
+  flex-wrap: wrap;
+  align-items: center;
+  gap: 0.2rem 0.6rem;
+  min-height: 2.2rem;
+  margin-bottom: 0.25rem;
+  font-size: 0.85rem;
+  color: #5f5443;
+}
+
+.link-piece {
+  --icon-width: 1.8rem;
+  --icon-wood: #fffaf0;
+  display: grid;
+  justify-items: center;
+  gap: 0;
+  padding: 0.25rem 0.05rem 0.05rem;
+  border-radius: 0.4rem;
+  color: #23262d;
+  font-size: 0.7rem;
+  font-weight: 700;
+}
+
+.link-piece[aria-pressed="true"] { box-shadow: 0 0 0 3px var(--blue); }
+
+/* Each handle goes under its piece, so that the longest line fits in one row. */
+.strip :global(ul) { gap: 0.2rem; }
+.strip :global(li) { flex-direction: column-reverse; gap: 0; padding: 0; border: 0; background: none; }
+.strip :global(li > button) { width: 100%; min-width: 0; height: 1.1rem; min-height: 0; padding: 0; }
+.strip :global(li > button > *) { rotate: 90deg; }

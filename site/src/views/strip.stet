@@ -1,0 +1,78 @@
+// The track as a row of pieces, to pick from or to put in another order.
+import extra/sortable { Sortable }
+import ../game
+import ../laid { Laid }
+import ../scene/solid { height_color }
+import ./piece_icon { PieceIcon }
+
+data Link { at: Size, laid: Laid }
+
+live links = List.filled_by(game.railway.laid.size, at => Link { at, laid: game.railway.laid[at] })
+
+fn Link.name(self) -> Text { "Piece {@at + 1}, {@laid.piece.noun}" }
+
+fn reorder(move: sortable.Move<Size>) {
+  var moved = copy @links
+  move.apply(edit moved, link => link.at)
+  game.rebuild(moved.map(link => link.laid.piece))
+}
+
+pub view Strip() {
+  <section class="strip" aria-label="The line">
+    <div class="caption">
+      if game.selected is some(at) {
+        <Selection at={at}/>
+      } else {
+        <p>"Your line, from the flag. Pick a piece to swap it, or drag it to a new place."</p>
+      }
+    </div>
+    <Sortable
+      items={@links}
+      id={link => link.at}
+      name={link => link.name()}
+      label="Pieces"
+      flow={:across}
+      on.move={reorder(value)}
+    >
+      view row(link) { <LinkButton link={link}/> }
+    </Sortable>
+  </section>
+}
+
+view LinkButton(link: Link) {
+  color = height_color(link.laid.high())
+
+  <button
+    id="piece-{link.at + 1}"
+    class="plain link-piece"
+    aria-label={link.name()}
+    aria-pressed={game.selected == link.at}
+    style.background-color="hsl({color.hue} {color.saturation}% {color.lightness}%)"
+    on.click={game.toggle_selection(link.at)}
+  >
+    <PieceIcon piece={link.laid.piece}/>
+    "{link.at + 1}"
+  </button>
+}
+
+view Selection(at: Size) {
+  <p>"The next piece from the box goes"</p>
+  <div class="segmented">
+    <button
+      class="small"
+      aria-pressed={game.cursor == :instead_of(at)}
+      on.click={game.move_cursor(:instead_of(at))}
+    >
+      "instead of {at + 1}"
+    </button>
+    <button
+      class="small"
+      aria-pressed={game.cursor == :before(at)}
+      on.click={game.move_cursor(:before(at))}
+    >
+      "before {at + 1}"
+    </button>
+    <button class="small" on.click={game.move_cursor(:at_end)}>"at the end"</button>
+  </div>
+  <button class="small" on.click={game.take_back()}>"Take out {at + 1}"</button>
+}

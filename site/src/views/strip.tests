@@ -1,0 +1,53 @@
+import test_tabs { css, open_tab }
+import ../page_helpers { lay, line, spares }
+
+with test_tabs
+
+test "a picked piece is swapped, and the next goes at the end again" {
+  tab = open_tab("/")
+  tab.click("Piece 5, straight")
+  lay(tab, "DL")
+  expect line(tab) == "SULLDLLL" and spares(tab) == "×3 ×3 ×0 ×0"
+}
+
+test "a piece is picked on the table, to take it out or to put one before it" {
+  tab = open_tab("/")
+  tab.click(css("#handle-5"))
+  tab.click("Take out 5")
+  expect line(tab) == "SULLLL"
+  tab.click(css("#handle-5"))
+  tab.click("before 5")
+  lay(tab, "U")
+  expect line(tab) == "SULLULL"
+}
+
+test "a ramp can be flipped when the box has no more" {
+  tab = open_tab("/")
+  lay(tab, "U")
+  expect tab.is_disabled("Down")
+  tab.click("Piece 8, ramp up")
+  lay(tab, "D")
+  expect line(tab) == "SULLSLLD"
+}
+
+test "a swap that's refused changes nothing" {
+  tab = open_tab("/")
+  tab.click("Piece 2, ramp up")
+  lay(tab, "D")
+  expect tab.is_visible("Piece 2 would dig into the ground.") and line(tab) == "SULLSLL"
+}
+
+test "undoing the picked piece lets go of it" {
+  tab = open_tab("/")
+  lay(tab, "S")
+  tab.click("Piece 8, straight")
+  tab.click("Undo")
+  lay(tab, "L")
+  expect line(tab) == "SULLSLLL"
+}
+
+test "a piece is dragged to a new place" {
+  tab = open_tab("/")
+  tab.drag("Piece 2, ramp up", "Piece 1, straight")
+  expect line(tab) == "USLLSLL"
+}
