@@ -1,6 +1,6 @@
-// Tells the player why a row of pieces can't be built.
+// Tells the player why a row of pieces can't be built, and what a repair would achieve.
 import ./laid { headroom }
-import ./track { Fault, Obstacle }
+import ./track { Fault, Obstacle, Track }
 
 pub fn explain(fault: Fault) -> Text {
   match fault {
@@ -16,4 +16,19 @@ table mishap(obstacle: Obstacle) -> Str {
   :peak    => "run into a mountain"
   :station => "knock a station over"
   :lake    => "be in the lake. Climb a step to bridge it"
+}
+
+pub fn outcome(mended: Track) -> Text {
+  var shortcomings = List<Text>()
+  (spare, missed) = (mended.spare_total(), mended.missed_stations())
+  if spare > 0 {
+    shortcomings.push("leaves {spare.with_noun("piece", "pieces")} in the box")
+  }
+
+  if not missed.is_empty() {
+    shortcomings.push("misses {missed.map(station => station.name).join(" and ")}")
+  }
+
+  if shortcomings.is_empty() { return "That finishes the railway." }
+  "That closes the circuit, but {shortcomings.join(" and ")}."
 }

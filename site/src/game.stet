@@ -3,6 +3,7 @@ import extra/undo
 import ./level { Level }
 import ./levels
 import ./pieces { Piece }
+import ./repair { Repair, suggest }
 import ./swap { Swap, swapped }
 import ./track { Fault, Track, build }
 
@@ -23,6 +24,18 @@ pub live selected: Size? = match @cursor {
 
 // The latest change, if it couldn't be made.
 pub var refusal: Refusal? = none
+
+// What the search found for this track, or none if the player hasn't asked.
+pub var repairs: List<Repair>? = none
+pub var repair_index = 0
+
+pub live shown_repair: Repair? = if @repairs is some(found) {
+  found.get(@repair_index)
+} else {
+  none
+}
+
+pub var shows_lid = false
 
 // The piece in the box that the pointer is resting on.
 pub var considered: Piece? = none
@@ -48,6 +61,7 @@ pub fn rebuild(pieces: [Piece]) {
 fn settle() {
   @refusal = none
   @cursor = :at_end
+  @repairs = none
 }
 
 pub fn move_cursor(to: Cursor) {
@@ -93,3 +107,17 @@ pub fn redo_change() {
   @history.redo(edit @railway)
   settle()
 }
+
+pub fn find_repairs() {
+  settle()
+  @repairs = suggest(@railway)
+  @repair_index = 0
+}
+
+pub fn show_next_repair() {
+  count = @repairs?.size else 0
+  if count > 0 { @repair_index = (@repair_index + 1) % count }
+}
+
+pub fn dismiss_repairs() { @repairs = none }
+pub fn toggle_lid() { @shows_lid = not @shows_lid }

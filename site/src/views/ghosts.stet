@@ -4,7 +4,7 @@ import ../scene/camera { Camera }
 import ../scene/track_model { outline }
 import ../track { Track, lay_out }
 
-pub type Tone = planned | refused
+pub type Tone = planned | refused | mended | lid
 
 // Draws the pieces of `row` that `railway` doesn't already have in the same place.
 pub view Ghosts(row: [Piece], railway: Track, tone: Tone, camera: Camera) {

@@ -10,7 +10,8 @@ pub view Handles(camera: Camera) {
   live from_lowest = @laid.sorted_indexes((a, b) => a.high() < b.high())
 
   // Messages name pieces by number, so the numbers show whenever a message does.
-  live shows_numbers = game.selected is not none or game.refusal is not none
+  live shows_numbers =
+    game.selected is not none or game.refusal is not none or game.shown_repair is not none
 
   for at in @from_lowest {
     piece = @laid.get(at) else continue

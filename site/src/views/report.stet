@@ -3,6 +3,7 @@ import icons { Icon }
 import ../game
 import ../gap { Gap, measure }
 import ../scene/solid { height_color }
+import ./workshop { Workshop }
 
 pub view Report() {
   live level = game.railway.level
@@ -23,6 +24,7 @@ pub view Report() {
         <h3>"The gap to the flag"</h3>
         <Gauges gap={measure(game.railway.end)}/>
       }
+      <Workshop/>
     </section>
     <Goals/>
   </aside>

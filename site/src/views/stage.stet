@@ -49,6 +49,12 @@ pub view Stage() {
 }
 
 view Plans() {
+  if game.shows_lid and not game.railway.is_finished() {
+    <Ghosts row={game.railway.level.lid} railway={game.railway} tone={:lid} camera={@camera}/>
+  }
+  if game.shown_repair is some(repair) {
+    <Ghosts row={repair.mended.pieces} railway={game.railway} tone={:mended} camera={@camera}/>
+  }
   if game.considered is some(piece) and game.can_supply(piece) {
     <Ghosts row={game.row_with(piece)} railway={game.railway} tone={:planned} camera={@camera}/>
   }

@@ -1,0 +1,11 @@
+import ./levels
+import ./pieces { row }
+import ./track { build }
+
+test "a circuit that isn't finished is told what it lacks" {
+  expect outcome(build(levels.all[0], row("ULLSLLDLLSLL")))
+    == "That closes the circuit, but leaves 2 pieces in the box and misses Larch Halt."
+}
+
+expect explain(:no_headroom(10, 2))
+  == "Piece 11 would run into piece 3. A crossing needs 2 steps of headroom."
