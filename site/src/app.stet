@@ -1,4 +1,6 @@
+import widgets/tooltips
 import ./views/report { Report }
+import ./views/shelf { Shelf }
 import ./views/stage { Stage }
 import ./views/strip { Strip }
 import ./views/tray { Tray }
@@ -7,6 +9,7 @@ view Page() {
   <div class="page light">
     <header class="masthead">
       <h1>"Close the Mountain Railway"</h1>
+      <Shelf/>
     </header>
     <main>
       <Tray/>
@@ -14,5 +17,6 @@ view Page() {
       <Strip/>
       <Report/>
     </main>
+    <tooltips.Tooltips/>
   </div>
 }

@@ -1,8 +1,9 @@
 // The game in progress: the open box, its track, and the ways to change them.
+import storage
 import extra/undo
 import ./level { Level }
-import ./levels
 import ./pieces { Piece }
+import ./progress { Progress }
 import ./repair { Repair, suggest }
 import ./swap { Swap, swapped }
 import ./track { Fault, Track, build }
@@ -12,7 +13,10 @@ pub type Cursor = at_end | instead_of(Size) | before(Size)
 
 pub data Refusal { pieces: List<Piece>, fault: Fault }
 
-pub var railway = opening(levels.all[0])
+live saved = storage.slot("mountain-railway", Progress {}, on.outside_change: follow_other_tab())
+pub live finished_boxes = @saved.value.finished
+
+pub var railway = @saved.value.track_for(@saved.value.open_level())
 pub var history = undo.History<Track>.new()
 
 pub var cursor = Cursor.at_end
@@ -42,8 +46,28 @@ pub var considered: Piece? = none
 
 pub fn consider(piece: Piece?) { @considered = piece }
 
-fn opening(level: Level) -> Track {
-  build(level, level.opening) catch _ { panic("a box's opening can't be built") }
+pub fn open_box(level: Level) {
+  if level.id == @railway.level.id { return }
+  load(@saved.value.track_for(level))
+  save()
+}
+
+// If this tab kept its own track and history, its next change would erase the other tab's work.
+fn follow_other_tab() {
+  theirs = @saved.value.track_for(@railway.level)
+  if theirs.pieces != @railway.pieces { load(theirs) }
+}
+
+fn load(track: Track) {
+  @railway = track
+  @history.clear()
+  @shows_lid = false
+  settle()
+}
+
+fn save() {
+  track = copy @railway
+  @saved.change(progress => progress.record(track))
 }
 
 // Every change to the track comes through here, and is one step to undo.
@@ -55,6 +79,7 @@ pub fn rebuild(pieces: [Piece]) {
 
   if built.pieces != @railway.pieces { @history.record(replace(edit @railway, built)) }
   settle()
+  save()
 }
 
 // Forgets whatever referred to the track as it was.
@@ -101,11 +126,13 @@ pub fn start_over() { rebuild(copy @railway.level.opening) }
 pub fn undo_change() {
   @history.undo(edit @railway)
   settle()
+  save()
 }
 
 pub fn redo_change() {
   @history.redo(edit @railway)
   settle()
+  save()
 }
 
 pub fn find_repairs() {

@@ -1,0 +1,64 @@
+import test_tabs { css, open_tab, wait }
+import ../page_helpers { lay, line }
+
+with test_tabs
+
+test "each box keeps its own track, through a reload too" {
+  tab = open_tab("/")
+  lay(tab, "SD")
+  tab.click("Box 3: Round the Lake")
+  expect line(tab) == "S" and tab.is_disabled("Undo")
+  lay(tab, "UL")
+  tab.reload()
+  expect line(tab) == "SUL" and tab.texts(css(".report h2")) == ["Round the Lake"]
+  tab.click("Box 1: First Climb")
+  expect line(tab) == "SULLSLLSD"
+}
+
+test "a finished box keeps its tick when it's taken apart" {
+  tab = open_tab("/")
+  lay(tab, "SDLLSL")
+  expect tab.count(css(".shelf .done")) == 0
+  lay(tab, "L")
+  tab.click("Start over")
+  tab.reload()
+  expect tab.texts(css(".shelf .done")) == ["1"]
+}
+
+test "the near miss in the second box doesn't count" {
+  tab = open_tab("/")
+  tab.click("Box 2: The Last Gap")
+  expect tab.texts(css(".gauges dd"))
+    == ["2.6 cm", "100 − 70√2 cm west", "30√2 − 40 cm south", "0°", "0 steps"]
+  expect tab.texts(css(".goals li:not(.met)")) == ["Close the circuit"]
+  expect tab.count(css(".shelf .done")) == 0
+}
+
+test "a saved track that breaks the rules isn't loaded" {
+  (letters, loaded) = each(("SUL", "SUL"), ("SDU", "SULLSLL"), ("s", "SULLSLL"), ("S?", "SULLSLL"))
+  tab = open_tab("/")
+  tab.store(:local, "mountain-railway", "\{\"tracks\":\{\"first-climb\":\"{letters}\"}}")
+  tab.reload()
+  expect line(tab) == loaded
+}
+
+test "two tabs build on each other's work" {
+  (first, second) = (open_tab("/"), open_tab("/"))
+  lay(first, "S")
+  wait(1s)
+  lay(second, "D")
+  wait(1s)
+  expect line(first) == "SULLSLLSD" and first.is_disabled("Undo")
+  second.click("Box 3: Round the Lake")
+  lay(second, "U")
+  lay(first, "L")
+  wait(1s)
+  expect line(first) == "SULLSLLSDL" and line(second) == "SU"
+}
+
+test "the game goes on when nothing can be saved" {
+  tab = open_tab("/")
+  tab.set_storage_full(true)
+  lay(tab, "SD")
+  expect line(tab) == "SULLSLLSD"
+}
