@@ -10,12 +10,13 @@ const curve_radius = 20.0
 // The height of one step, in centimeters.
 pub const step = 6.0
 
-// A place on the track, and the angle in radians that a train there faces.
-pub data Frame { at: Vector, angle: F64 = 0.0 }
+// A place on the track, and the angle in radians that a train there faces. A car that's tipped
+// up rises by `slope` for each centimeter of its length.
+pub data Frame { at: Vector, angle: F64 = 0.0, slope: F64 = 0.0 }
 
 // A place as the driver of that train would give it.
 pub fn Frame.place(self, ahead: F64, left: F64, up: F64 = 0.0) -> Vector {
-  @at + toward(@angle, ahead) + toward(@angle + pi / 2.0, left) + Vector { z: up }
+  @at + toward(@angle, ahead) + toward(@angle + pi / 2.0, left) + Vector { z: up + @slope * ahead }
 }
 
 pub fn frame_of(joint: Pose) -> Frame {

@@ -126,3 +126,9 @@ pub const all: List<Level> = [
     lid: row("SSULLsLLLULUsLLLLLRULLLDSSRDLLLLLDDR"),
   },
 ]
+
+// Looks onward from the current box, and then goes back for any that were skipped.
+pub fn next_unfinished(current: Level, finished: [Text]) -> Level? {
+  at = try all.find_where(level => level.id == current.id)
+  (all[at + 1..] + all[..at]).first_where(level => not finished.has(level.id))
+}

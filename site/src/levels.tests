@@ -13,3 +13,9 @@ test "every box has stations at different heights" {
 }
 
 expect Set.of(all.map(level => level.id)).size == all.size
+
+test "the next box is the next one that isn't finished" {
+  expect next_unfinished(all[1], ["round-the-lake"])?.id == "over-and-under"
+  expect next_unfinished(all[6], ["first-climb"])?.id == "last-gap"
+  expect next_unfinished(all[3], all.map(level => level.id)) is none
+}

@@ -17,7 +17,10 @@ p { font-size: 0.875rem; color: #5f5443; }
   border: 1px solid #e4d7ba;
   border-radius: 0.8rem;
   background: #fffdf8;
+  outline: none;
 }
+
+.panel.finished { border-color: var(--green); background: #edf7ea; }
 
 .gauges { display: block; margin: 0; }
 

@@ -3,6 +3,8 @@ import icons { Icon }
 import ../game
 import ../gap { Gap, measure }
 import ../scene/solid { height_color }
+import ../train
+import ./ticket { Ticket }
 import ./workshop { Workshop }
 
 pub view Report() {
@@ -13,25 +15,34 @@ pub view Report() {
       <h2>{@level.name}</h2>
       <p>{@level.blurb}</p>
     </hgroup>
-    <section class="panel">
-      if game.railway.pieces.is_empty() {
-        <h3>"No track yet"</h3>
-        <p>"Choose a piece from the box. It goes down at the flag."</p>
-      } else if game.railway.is_closed() {
-        <h3>"Closed, but not finished"</h3>
-        <p>"The ends meet. The train will run once everything below is ticked."</p>
-      } else {
-        <h3>"The gap to the flag"</h3>
-        <Gauges gap={measure(game.railway.end)}/>
-      }
-      <Workshop/>
+    <section
+      class="panel"
+      class.finished={game.railway.is_finished()}
+      tabindex="-1"
+      aria-live="polite"
+    >
+      if train.route is some(route) { <Ticket route={route}/> } else { <Unfinished/> }
     </section>
     <Goals/>
   </aside>
 }
 
+view Unfinished() {
+  if game.railway.pieces.is_empty() {
+    <h3>"No track yet"</h3>
+    <p>"Choose a piece from the box. It goes down at the flag."</p>
+  } else if game.railway.is_closed() {
+    <h3>"Closed, but not finished"</h3>
+    <p>"The ends meet. The train will run once everything below is ticked."</p>
+  } else {
+    <h3>"The gap to the flag"</h3>
+    <Gauges gap={measure(game.railway.end)}/>
+  }
+  <Workshop/>
+}
+
 view Gauges(gap: Gap) {
-  <dl class="gauges" aria-live="polite">
+  <dl class="gauges">
     <div class.met={gap.is_in_place()}>
       <dt>"Position"</dt>
       <dd>{gap.distance_text()}</dd>

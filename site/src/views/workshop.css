@@ -1,4 +1,4 @@
-.workshop { display: grid; gap: 0.4rem; font-size: 0.875rem; outline: none; }
+.workshop { display: grid; gap: 0.4rem; font-size: 0.875rem; }
 
 .suggestion, .no-repair {
   display: grid;

@@ -5,7 +5,7 @@ import ../game
 import ../repair { Repair }
 
 pub view Workshop() {
-  <div class="workshop" tabindex="-1" aria-live="polite">
+  <div class="workshop">
     if game.shown_repair is some(repair) {
       <Suggestion repair={repair}/>
     } else {
