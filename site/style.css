@@ -20,7 +20,7 @@ h1, h2, h3, p { margin: 0; }
   grid-template: auto minmax(0, 1fr) / minmax(0, 1fr);
   gap: 0.75rem;
   height: 100dvh;
-  min-height: 40rem;
+  min-height: 46rem;
   padding: 0.75rem 1rem 1rem;
 }
 
@@ -40,7 +40,12 @@ h1 {
 main {
   display: grid;
   grid-template:
+    "brief stage report" auto
     "tray stage report" minmax(0, 1fr)
     "strip strip strip" auto / 14.5rem minmax(0, 1fr) 18rem;
   gap: 0.6rem 1rem;
 }
+
+.brief { grid-area: brief; }
+.brief h2 { font-size: 1.4rem; }
+.brief p { font-size: 0.85rem; line-height: 1.35; color: #5f5443; }

@@ -1,4 +1,7 @@
 import widgets/tooltips
+import ./game
+import ./keys
+import ./views/help { Help }
 import ./views/report { Report }
 import ./views/shelf { Shelf }
 import ./views/stage { Stage }
@@ -6,12 +9,17 @@ import ./views/strip { Strip }
 import ./views/tray { Tray }
 
 view Page() {
-  <div class="page light">
+  <div class="page light" on.keydown={keys.press(event)}>
     <header class="masthead">
       <h1>"Close the Mountain Railway"</h1>
       <Shelf/>
+      <Help/>
     </header>
     <main>
+      <hgroup class="brief">
+        <h2>{game.railway.level.name}</h2>
+        <p>{game.railway.level.blurb}</p>
+      </hgroup>
       <Tray/>
       <Stage/>
       <Strip/>

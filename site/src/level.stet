@@ -61,6 +61,7 @@ pub data Level {
   blurb: Text,
   stock: Stock,
   tabletop: Circle,
+  // These are listed in the order that the lid's answer passes them, though any order will do.
   stations: List<Station> = [],
   peaks: List<Circle> = [],
   lakes: List<Circle> = [],

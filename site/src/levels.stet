@@ -21,7 +21,7 @@ pub const all: List<Level> = [
   Level {
     id: "last-gap",
     name: "The Last Gap",
-    blurb: "Every piece is down, and it very nearly fits. Pushing won't help, but a swap or two might.",
+    blurb: "Every piece is down, and it very nearly fits. Pushing won't help, but moving one curve will.",
     stock: Stock { curves: 14, straights: 2, ramps: 4 },
     tabletop: Circle { x: -20, y: 48, radius: 92 },
     stations: [
@@ -61,8 +61,8 @@ pub const all: List<Level> = [
     tabletop: Circle { x: 24, y: -4, radius: 92 },
     stations: [
       Station { name: "Old Bridge", x: 2, y: -12, height: 0 },
-      Station { name: "Gentian", x: -52, y: 22, height: 1 },
       Station { name: "Viaduct", x: 24, y: -30, height: 2 },
+      Station { name: "Gentian", x: -52, y: 22, height: 1 },
     ],
     peaks: [
       Circle { x: 54, y: 50, radius: 23 },
@@ -82,8 +82,8 @@ pub const all: List<Level> = [
     stations: [
       Station { name: "Dairy", x: 8, y: -12, height: 0 },
       Station { name: "Marmot", x: -4, y: 74, height: 1 },
-      Station { name: "Chapel", x: -52, y: -20, height: 1 },
       Station { name: "Windy Ledge", x: 72, y: -20, height: 3 },
+      Station { name: "Chapel", x: -52, y: -20, height: 1 },
     ],
     peaks: [Circle { x: -46, y: 40, radius: 18 }, Circle { x: 54, y: 52, radius: 18 }],
     lakes: [Circle { x: 10, y: -56, radius: 18 }],
@@ -99,8 +99,8 @@ pub const all: List<Level> = [
     stations: [
       Station { name: "Gorge", x: 8, y: -12, height: 0 },
       Station { name: "Hermitage", x: -41, y: 50, height: 1 },
-      Station { name: "Ibex", x: -66, y: 66, height: 2 },
       Station { name: "Glacier", x: 10, y: 106, height: 3 },
+      Station { name: "Ibex", x: -66, y: 66, height: 2 },
     ],
     peaks: [Circle { x: -2, y: 42, radius: 16 }, Circle { x: -40, y: 113, radius: 14 }],
     lakes: [Circle { x: 58, y: 52, radius: 16 }],
@@ -116,9 +116,9 @@ pub const all: List<Level> = [
     stations: [
       Station { name: "Base Camp", x: 8, y: -12, height: 0 },
       Station { name: "Pinewood", x: 92, y: 26, height: 1 },
-      Station { name: "Echo Wall", x: -89, y: -20, height: 2 },
       Station { name: "Snowline", x: 46, y: -47, height: 3 },
       Station { name: "Summit", x: 32, y: 67, height: 4 },
+      Station { name: "Echo Wall", x: -89, y: -20, height: 2 },
     ],
     peaks: [Circle { x: -36, y: 54, radius: 28 }, Circle { x: 0, y: 88, radius: 17 }],
     lakes: [Circle { x: -8, y: -60, radius: 22 }],

@@ -52,6 +52,9 @@ fn half(laid: Laid, from: F64, layer: Int) -> Solid {
   joint = laid.along(from * 2.0)
 
   var marks = walls(edge(line, 0.0), edge(line, deck), wood)
+
+  // There's no wall where the two halves meet.
+  marks.remove(if from == 0.0 { line.size - 1 } else { marks.size - 1 })
   marks.push(:face(edge(line, deck), wood))
   marks.push(:lines(crossbars(sleepers, 2.3), Color { ..wood, saturation: 45, lightness: 52 }, 0.7))
   marks.push(:lines(crossbars([joint], half_width), hsl(0, 0, 100), 0.45))

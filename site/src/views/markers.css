@@ -18,5 +18,7 @@ text {
 .reach { fill: #fff2; stroke: white; stroke-width: 2; stroke-dasharray: 7 6; }
 .served text { fill: var(--green); }
 
-.compass circle { fill: #f6e3bd; stroke: #a06b38; stroke-width: 1.5; }
-.compass text { font-size: 14px; fill: #6b4420; stroke: none; }
+.compass circle { fill: #fffa; }
+.compass text { font-size: 17px; stroke: none; }
+.north { fill: var(--red); }
+.south { fill: var(--iron); }

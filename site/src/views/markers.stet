@@ -1,13 +1,13 @@
 // The notes that are drawn over the model: the gap, the stations' signs and the compass.
-import math { pi }
 import ../centerline { frame_of }
 import ../gap
-import ../level { Circle, Station, station_reach }
+import ../level { Station, station_reach }
 import ../pose { Pose, start }
-import ../scene/camera { Camera }
+import ../scene/camera { Camera, Pixel }
 import ../scene/solid { ring }
 import ../scene/station_model { floor_of }
 import ../scene/track_model { deck }
+import ../track { Track }
 import ../vector { toward }
 
 pub view GapMarker(end: Pose, camera: Camera) {
@@ -25,27 +25,43 @@ pub view GapMarker(end: Pose, camera: Camera) {
 }
 
 // The ring shows where the track has to come, so it's at the station's own height.
-pub view StationSign(station: Station, is_served: Bool, camera: Camera) {
-  floor = camera.project(floor_of(station))
+pub view StationSign(station: Station, railway: Track, camera: Camera) {
+  is_served = railway.serves(station)
+  at = sign_place(station, railway, camera)
 
   <g class="marker sign" class.served={is_served}>
     if not is_served {
       <path class="reach" d={camera.outline(ring(floor_of(station), F64(station_reach), 32))}/>
     }
-    <text x={floor.x} y={floor.y - 9.5 * camera.scale}>
+    <text x={at.x.clamp(-410.0, 410.0)} y={at.y} dy="0.36em">
       if is_served { "{station.name} ✓" } else { "{station.name} ▲{station.height}" }
     </text>
   </g>
 }
 
-pub view Compass(tabletop: Circle, camera: Camera) {
-  for quarter, letter in ["E", "N", "W", "S"] key quarter {
-    at = camera.project(
-      tabletop.middle() + toward(F64(quarter) * pi / 2.0, F64(tabletop.radius) * 1.015)
-    )
-    <g class="marker compass" transform="translate({at.x} {at.y})">
-      <circle r="12"/>
-      <text dy="0.36em">{letter}</text>
+// A sign goes over the roof or under the tower, whichever is further from any track.
+fn sign_place(station: Station, railway: Track, camera: Camera) -> Pixel {
+  (floor, foot) = (camera.project(floor_of(station)), camera.project(station.platform().middle()))
+  over = Pixel { ..floor, y: floor.y - 7.0 * camera.scale - 14.0 }
+  under = Pixel { ..foot, y: foot.y + 6.0 * camera.scale + 12.0 }
+  pieces = railway.laid.map(laid => camera.project(laid.along(0.5).at))
+  if room_at(under, pieces) > room_at(over, pieces) { under } else { over }
+}
+
+fn room_at(place: Pixel, pieces: [Pixel]) -> F64 {
+  pieces.map(piece => (piece.x - place.x).hypot(piece.y - place.y)).min() else F64.infinity()
+}
+
+pub view Compass(turn: F64) {
+  <g class="marker compass" transform="translate(-425 -345)">
+    <circle r="52"/>
+    <g transform="rotate({-turn})">
+      <path class="north" d="M-8 0L0 -25L8 0Z"/>
+      <path class="south" d="M-8 0L0 25L8 0Z"/>
     </g>
-  }
+    for quarter, letter in ["E", "N", "W", "S"] key quarter {
+      at = toward((F64(quarter) * 90.0 + turn).to_radians(), 38.0)
+      <text x={at.x} y={-at.y} dy="0.36em">{letter}</text>
+    }
+  </g>
 }

@@ -6,7 +6,6 @@
   overflow-y: auto;
 }
 
-h2 { font-size: 1.4rem; }
 h3 { font-size: 1.1rem; }
 p { font-size: 0.875rem; color: #5f5443; }
 

@@ -8,13 +8,7 @@ import ./ticket { Ticket }
 import ./workshop { Workshop }
 
 pub view Report() {
-  live level = game.railway.level
-
   <aside class="report">
-    <hgroup>
-      <h2>{@level.name}</h2>
-      <p>{@level.blurb}</p>
-    </hgroup>
     <section
       class="panel"
       class.finished={game.railway.is_finished()}

@@ -10,7 +10,7 @@ test "each box keeps its own track, through a reload too" {
   expect line(tab) == "S" and tab.is_disabled("Undo")
   lay(tab, "UL")
   tab.reload()
-  expect line(tab) == "SUL" and tab.texts(css(".report h2")) == ["Round the Lake"]
+  expect line(tab) == "SUL" and tab.texts(css(".brief h2")) == ["Round the Lake"]
   tab.click("Box 1: First Climb")
   expect line(tab) == "SULLSLLSD"
 }

@@ -6,6 +6,7 @@
   background: linear-gradient(#a9d6ea, #dcedef 55%, #f3ecd9);
 }
 
+.range { position: absolute; top: 14%; width: 100%; height: 86%; fill: #fff5; }
 .window { position: absolute; inset: 0; }
 .scene { user-select: none; }
 

@@ -21,6 +21,10 @@ live camera = Camera(game.railway.level.tabletop, @viewpoint)
 
 pub view Stage() {
   <section class="stage" aria-label="The table">
+    <svg class="range" viewBox="0 0 100 40" preserveAspectRatio="none" aria-hidden="true">
+      <path d="M0 15L9 8L15 12L25 3L35 12L43 8L54 15L66 6L73 10L84 1L93 9L100 6V40H0Z"/>
+      <path d="M0 18L7 14L19 21L33 15L50 22L70 16L80 19L92 13L100 17V40H0Z"/>
+    </svg>
     <div class="window">
       <Zoomable key={game.railway.level.id} label="The railway" fills most={4.0}>
         <svg
@@ -64,9 +68,9 @@ view Plans() {
 }
 
 view Markers() {
-  <Compass tabletop={game.railway.level.tabletop} camera={@camera}/>
+  <Compass turn={@turn}/>
   for station in game.railway.level.stations {
-    <StationSign station={station} is_served={game.railway.serves(station)} camera={@camera}/>
+    <StationSign station={station} railway={game.railway} camera={@camera}/>
   }
   if not game.railway.is_closed() { <GapMarker end={game.railway.end} camera={@camera}/> }
 }

@@ -29,5 +29,4 @@
 /* Each handle goes under its piece, so that the longest line fits in one row. */
 .strip :global(ul) { gap: 0.2rem; }
 .strip :global(li) { flex-direction: column-reverse; gap: 0; padding: 0; border: 0; background: none; }
-.strip :global(li > button) { width: 100%; min-width: 0; height: 1.1rem; min-height: 0; padding: 0; }
-.strip :global(li > button > *) { rotate: 90deg; }
+.strip :global(li > button:not(.link-piece)) { width: 100%; min-width: 0; height: 1.25rem; min-height: 0; padding: 4px 5px; opacity: 0.6; }

@@ -28,7 +28,7 @@
 
 .holds-curve, .holds-ramp { grid-column: span 2; }
 
-h2 {
+h3 {
   display: flex;
   justify-content: space-between;
   align-items: baseline;

@@ -49,7 +49,7 @@ view Compartment(kind: Kind) {
   live spare = game.railway.spare(kind)
 
   <div class="compartment holds-{kind.name}" class.used-up={@spare == 0}>
-    <h2>"{heading(kind)} " <span class="spare">"×{@spare}"</span></h2>
+    <h3>"{heading(kind)} " <span class="spare">"×{@spare}"</span></h3>
     for piece in Piece.all.filter(it => it.kind == kind) {
       <button
         class="plain piece"

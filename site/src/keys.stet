@@ -1,0 +1,36 @@
+// The keyboard's shortcuts. They leave the arrows alone, since those pan the table and move pieces.
+import widgets/shortcuts { Command }
+import ./game
+import ./pieces { Piece }
+
+pub type Action = lay(Piece) | take_back | undo | redo | find_repair | peek | let_go
+
+pub const commands: List<Command<Action>> = [
+  Command { id: :lay(:left), label: "Lay a left curve", keys: "l" },
+  Command { id: :lay(:right), label: "Lay a right curve", keys: "r" },
+  Command { id: :lay(:straight), label: "Lay a straight", keys: "s" },
+  Command { id: :lay(:short), label: "Lay a short straight", keys: "h" },
+  Command { id: :lay(:up), label: "Lay a ramp up", keys: "u" },
+  Command { id: :lay(:down), label: "Lay a ramp down", keys: "d" },
+  Command { id: :take_back, label: "Take a piece back", keys: "backspace" },
+  Command { id: :let_go, label: "Let go of a picked piece", keys: "escape" },
+  Command { id: :undo, label: "Undo", keys: "mod+z" },
+  Command { id: :redo, label: "Redo", keys: "mod+shift+z" },
+  Command { id: :find_repair, label: "Find a repair", keys: "f" },
+  Command { id: :peek, label: "Peek at the lid", keys: "p" },
+]
+
+var listener = shortcuts.Listener()
+
+pub fn press(event: KeyEvent) {
+  command = @listener.press(event, commands) else return
+  match command {
+    :lay(piece) => game.lay(piece)
+    :take_back => game.take_back()
+    :undo => game.undo_change()
+    :redo => game.redo_change()
+    :find_repair => game.find_repairs()
+    :peek => game.toggle_lid()
+    :let_go => game.move_cursor(:at_end)
+  }
+}
