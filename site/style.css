@@ -20,7 +20,7 @@ h1, h2, h3, p { margin: 0; }
   grid-template: auto minmax(0, 1fr) / minmax(0, 1fr);
   gap: 0.75rem;
   height: 100dvh;
-  min-height: 46rem;
+  min-height: 40.5rem;
   padding: 0.75rem 1rem 1rem;
 }
 
@@ -49,3 +49,11 @@ main {
 .brief { grid-area: brief; }
 .brief h2 { font-size: 1.4rem; }
 .brief p { font-size: 0.85rem; line-height: 1.35; color: #5f5443; }
+
+/* On a narrow screen, the box goes just under the table, so that both are in view. */
+@media (max-width: 64rem) {
+  .page { height: auto; max-width: 46rem; margin-inline: auto; padding: 0.6rem; }
+  h1 { font-size: 1.3rem; }
+  main { grid-template: "brief" "stage" "tray" "strip" "report" / minmax(0, 1fr); }
+  .brief h2 { font-size: 1.15rem; }
+}

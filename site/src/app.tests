@@ -33,3 +33,19 @@ test "a piece that doesn't fit stays in the box, and the page says why" {
   tab.click("Undo")
   expect tab.count(css(".refusal p")) == 0 and tab.is_disabled("Undo")
 }
+
+test "the largest box fits a phone, with its pieces in view under the table" {
+  tab = open_tab("/")
+  tab.resize(390, 800)
+  tab.click("Box 7: The Summit Line")
+  expect not tab.overflows_horizontally(css("html"))
+  box = tab.bounding_box(css(".box"))
+  expect box.y + box.height < 800.0
+}
+
+test "pressing things at random breaks nothing" {
+  set_time_limit(120s)
+  tab = open_tab("/")
+  tab.set_frame_rate(4)
+  tab.run_random_steps(80)
+}

@@ -33,3 +33,7 @@ button[aria-pressed="true"] { border-color: var(--red); background: var(--red); 
   line-height: 1rem;
   text-align: center;
 }
+
+@media (max-width: 64rem) {
+  .shelf { order: 1; width: 100%; gap: 0; }
+}

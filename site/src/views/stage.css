@@ -6,7 +6,7 @@
   background: linear-gradient(#a9d6ea, #dcedef 55%, #f3ecd9);
 }
 
-.range { position: absolute; top: 14%; width: 100%; height: 86%; fill: #fff5; }
+.range { position: absolute; top: 14%; width: 100%; height: 86%; fill: #6f9fc026; }
 .window { position: absolute; inset: 0; }
 .scene { user-select: none; }
 
@@ -45,4 +45,15 @@
   background: var(--red);
   color: white;
   font-weight: 600;
+}
+
+@media (max-width: 64rem) {
+  .stage { width: 100%; aspect-ratio: 8 / 7; max-height: max(60dvh, 19rem); }
+}
+
+@media (max-width: 40rem) {
+  .stage { --sign-size: 30px; }
+  .viewpoint { gap: 0.5rem; padding-inline: 0.5rem; }
+  .viewpoint label { gap: 0.3rem; font-size: 0.7rem; }
+  .viewpoint [type="range"] { width: 4.2rem; }
 }

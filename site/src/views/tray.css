@@ -67,3 +67,18 @@ h3 {
 }
 
 .tools button { padding-inline: 0.3rem; white-space: nowrap; }
+
+@media (max-height: 47rem) {
+  .box { --icon-width: 1.7rem; }
+  .compartment { row-gap: 0; padding-block: 0.1rem 0.45rem; }
+  .piece { padding-block: 0.3rem 0.1rem; }
+}
+
+@media (max-width: 64rem) {
+  .box { --icon-width: 2.2rem; grid-template-columns: 1fr 1fr 1.2fr 1.2fr 1fr 1fr; gap: 0.25rem; padding: 0.3rem; }
+  .compartment { gap: 0.2rem; padding: 0.25rem 0.25rem 0.4rem; }
+  h3, .piece { font-size: 0.7rem; }
+  .spare { font-size: 0.85rem; }
+  .tools { grid-template-columns: repeat(4, auto); }
+  .tools button { font-size: 0.8rem; }
+}
