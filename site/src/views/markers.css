@@ -13,7 +13,7 @@ text {
 
 .gap-marker text { fill: var(--red); }
 .tape { stroke: var(--red); stroke-width: 3.5; stroke-dasharray: 1 8; stroke-linecap: round; }
-.arrow { fill: var(--red); stroke: white; stroke-width: 2.5; stroke-linejoin: round; }
+.arrow, .start-line { fill: var(--red); stroke: white; stroke-width: 2.5; stroke-linejoin: round; }
 
 .reach { fill: #fff2; stroke: white; stroke-width: 2; stroke-dasharray: 7 6; }
 .served text { fill: var(--green); }

@@ -4,7 +4,7 @@ import ../gap
 import ../level { Station, station_reach }
 import ../pose { Pose, start }
 import ../scene/camera { Camera, Pixel }
-import ../scene/solid { ring }
+import ../scene/solid { rectangle, ring }
 import ../scene/station_model { floor_of }
 import ../scene/track_model { deck }
 import ../track { Track }
@@ -17,6 +17,7 @@ pub view GapMarker(end: Pose, camera: Camera) {
 
   <g class="marker gap-marker">
     <path class="tape" d={camera.line([from.at.raised(deck), to.at.raised(deck)])}/>
+    <path class="start-line" d={camera.outline(rectangle(to, 1.6, 8.0, up: deck))}/>
     <path class="arrow" d={camera.outline(arrow)}/>
     if end != start {
       <text x={middle.x} y={middle.y} dy="2.2em">{gap.measure(end).distance_text()}</text>

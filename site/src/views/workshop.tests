@@ -45,6 +45,7 @@ test "a gap that's too wide has no repair, but the lid shows the way" {
   expect tab.has_text(css(".no-repair"), "No swap of up to three pieces closes this gap.")
   tab.click("Peek at the lid")
   expect tab.count(css(".ghosts-lid path")) == 7
+  expect tab.texts(css(".ghosts-lid text")) == ["down"]
   tab.click("Peek at the lid")
   expect tab.count(css(".ghosts-lid path")) == 0
 }
