@@ -5,16 +5,25 @@ import ../laid { Laid }
 import ../scene/solid { height_color }
 import ./piece_icon { PieceIcon }
 
-data Link { at: Size, laid: Laid }
+data Link { id: Int, at: Size, laid: Laid }
 
-live links = List.filled_by(game.railway.laid.size, at => Link { at, laid: game.railway.laid[at] })
+// Pieces have no identity of their own, but a row needs one to keep the focus when it's moved. A
+// row's id starts as its position, and this list has the first few in their order since.
+var moved_ids: List<Int> = []
+
+live links = List.filled_by(game.railway.laid.size, at => {
+  Link { id: @moved_ids.get(at) else at, at, laid: game.railway.laid[at] }
+})
 
 fn Link.name(self) -> Text { "Piece {@at + 1}, {@laid.piece.noun}" }
 
-fn reorder(move: sortable.Move<Size>) {
+fn reorder(move: sortable.Move<Int>) {
   var moved = copy @links
-  move.apply(edit moved, link => link.at)
+  move.apply(edit moved, link => link.id)
   game.rebuild(moved.map(link => link.laid.piece))
+  if game.refusal is none {
+    @moved_ids.replace_range(0, min(moved.size, @moved_ids.size), moved.map(link => link.id))
+  }
 }
 
 pub view Strip() {
@@ -28,7 +37,7 @@ pub view Strip() {
     </div>
     <Sortable
       items={@links}
-      id={link => link.at}
+      id={link => link.id}
       name={link => link.name()}
       label="Pieces"
       flow={:across}

@@ -51,3 +51,25 @@ test "a piece is dragged to a new place" {
   tab.drag("Piece 2, ramp up", "Piece 1, straight")
   expect line(tab) == "USLLSLL"
 }
+
+test "a piece that's moved by the keys keeps the focus" {
+  tab = open_tab("/")
+  tab.focus("Move Piece 2, ramp up")
+  for key in ["space", "left", "space"] { tab.press(key) }
+  expect line(tab) == "USLLSLL"
+  expect tab.name_of(css(":focus")) == "Move Piece 1, ramp up"
+}
+
+test "a move that doesn't fit is refused" {
+  tab = open_tab("/")
+  lay(tab, "D")
+  tab.drag("Piece 8, ramp down", "Piece 1, straight")
+  expect tab.is_visible("Piece 1 would dig into the ground.") and line(tab) == "SULLSLLD"
+}
+
+test "moving one curve closes the second box, as its note says" {
+  tab = open_tab("/")
+  tab.click("Box 2: The Last Gap")
+  tab.drag("Piece 17, left curve", "Piece 7, straight")
+  expect tab.is_visible("All aboard!")
+}
