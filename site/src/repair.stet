@@ -1,5 +1,5 @@
 // Suggests repairs. The search only proposes swaps, and each proposal is built before it's offered.
-import ./pieces { Kind }
+import ./pieces { Kind, Piece }
 import ./search
 import ./swap { Swap, swapped }
 import ./track { Track }
@@ -13,18 +13,18 @@ pub type Repair { pub readonly swaps: List<Swap>, pub readonly mended: Track }
 pub fn suggest(broken: Track) -> List<Repair> {
   claim every repair in result { mends(repair, broken) }
 
-  found = search.closing_swaps(broken).filter_map(swaps => try_swaps(broken, swaps))
+  found = proposals(broken).filter_map(swaps => try_swaps(broken, swaps))
   best = found.map(rank).min() else return []
   if broken.is_closed() and best.0 >= shortfall(broken) { return [] }
+  found.filter(repair => rank(repair) == best).first_items(most_suggestions)
+}
 
-  // Different swaps often come to the same track, as when any of four curves is taken out.
-  var chosen = List<Repair>()
-  for repair in found {
-    is_new = chosen.all(other => other.mended.pieces != repair.mended.pieces)
-    if chosen.size < most_suggestions and is_new and rank(repair) == best { chosen.push(repair) }
-  }
-
-  chosen
+// Different swaps often come to the same track, as when any of four curves is taken out. Building
+// is the slow part, so this keeps only the shortest way to each.
+fn proposals(broken: Track) -> List<List<Swap>> {
+  var seen = Set<List<Piece>>()
+  shortest_first = search.closing_swaps(broken).sorted_by(swaps => swaps.size)
+  shortest_first.filter(swaps => seen.add(swapped(broken.pieces, swaps)))
 }
 
 // Making the repair's swaps gives a closed track, from no more pieces than this box has.
