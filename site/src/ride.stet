@@ -20,6 +20,8 @@ data Stop { name: Text, distance: F64 }
 pub type Route { laid: List<Laid>, lap: F64, stops: List<Stop> }
 
 pub fn Route.of(track: Track) -> Route? {
+  claim (result is not none) == track.is_finished()
+
   // No train runs toward a gap.
   claim if result is not none { track.is_closed() }
 

@@ -42,7 +42,9 @@ spec fn has_headroom(laid: [Laid], earlier: Int, later: Int) -> Bool {
   require 0 <= earlier < later < laid.size
 
   (a, b) = (laid[earlier], laid[later])
-  are_neighbors(laid, earlier, later)
+  are_the_two_ends = earlier == 0 and later + 1 == laid.size
+  later - earlier == 1
+    or (are_the_two_ends and b.noses_up_to_start())
     or is_two_steps_over(a, b)
     or is_two_steps_over(b, a)
     or not a.overlaps(b)
@@ -50,6 +52,12 @@ spec fn has_headroom(laid: [Laid], earlier: Int, later: Int) -> Bool {
 
 pub fn build(level: Level, pieces: [Piece]) -> Track {
   claim if succeeds { result.pieces == pieces and identical(result.level, level) }
+
+  // Nothing is refused without a reason.
+  claim if fails {
+    (any kind: Kind { level.stock.spare(kind, pieces) < 0 })
+      or first_fault(level, lay_out(pieces)) is not none
+  }
 
   for kind in Kind.all {
     if level.stock.spare(kind, pieces) < 0 { fail Fault.none_left(kind) }

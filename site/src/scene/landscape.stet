@@ -86,7 +86,7 @@ fn facets(below: [Vector], above: [Vector], lower: Color, upper: Color) -> List<
 // The same table always grows the same trees, mostly toward its edge.
 fn forest(level: Level) -> List<Circle> {
   yards = level.stations.map(station => Circle { ..station.platform(), radius: station_reach - 4 })
-  taken = level.peaks + level.lakes + yards
+  var taken = level.peaks + level.lakes + yards
   var chance = random.new(level.tabletop.radius), trees = List<Circle>()
   for _ in 0..level.tabletop.radius * 2 / 3 {
     distance = F64(level.tabletop.radius - 6) * chance.float().pow(0.22)
@@ -97,9 +97,8 @@ fn forest(level: Level) -> List<Circle> {
       radius: 3 + chance.below(2),
     }
 
-    if (taken + trees).all(
-      other => place.distance(other.middle()) > F64(other.radius + site.radius)
-    ) {
+    if taken.all(other => place.distance(other.middle()) > F64(other.radius + site.radius)) {
+      taken.push(site)
       trees.push(site)
     }
   }

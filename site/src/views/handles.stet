@@ -19,6 +19,7 @@ pub view Handles(camera: Camera) {
     <g
       id="handle-{at + 1}"
       class="handle"
+      role="presentation"
       class.selected={game.selected == at}
       on.click={game.toggle_selection(at)}
     >
