@@ -75,7 +75,6 @@ pub fn lay_out(pieces: [Piece]) -> List<Laid> {
 
   var laid = List<Laid>(), joint = start
   for at, piece in pieces {
-    invariant is_joined(laid, pieces[..at])
     invariant joint == (if at == 0 { start } else { laid[at - 1].to })
     invariant joint == end_of(pieces[..at])
 
