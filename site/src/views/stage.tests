@@ -1,4 +1,4 @@
-import test_tabs { BrowserTab, css, open_tab }
+import test_tabs { BrowserTab, css, open_tab, wait }
 import ../page_helpers { lay }
 
 with test_tabs
@@ -32,4 +32,34 @@ test "a refused piece is outlined" {
   tab = open_plan()
   lay(tab, "RR")
   expect tab.count(css(".ghosts-refused path")) == 1
+}
+
+test "a piece's rails are drawn where it's laid" {
+  tab = open_plan()
+  rails = css(`.diorama path[d="M100.0 -158.0 50.0 -158.0M100.0 -142.0 50.0 -142.0"]`)
+  expect tab.count(rails) == 0
+  lay(tab, "S")
+  expect tab.count(rails) == 1
+}
+
+test "the train is drawn abreast of the station that it's calling at" {
+  tab = open_plan()
+  tab.set_frame_rate(10)
+  lay(tab, "SDLLSLL")
+
+  // The middle coach is 10 cm long, and Valley is 10 cm along the line.
+  coach = css(`.car path[d="M-75.0 158.5 -25.0 158.5 -25.0 141.5 -75.0 141.5Z"]`)
+  expect tab.count(coach) == 0
+  wait(1s)
+  expect tab.is_visible("Calling at Valley") and tab.count(coach) == 1
+}
+
+test "the compass turns with the table" {
+  tab = open_plan()
+  tab.type("Turn", "90")
+
+  // The loose end is north of the flag, and north is now to the left.
+  expect tab.attribute(css(".tape"), "d") == "M-150.0 -100.0 150.0 100.0"
+  expect tab.attribute(css(".compass text", text: "N"), "x") == "-38"
+  expect tab.attribute(css(".compass g"), "transform") == "rotate(-90)"
 }
