@@ -52,3 +52,10 @@ test "pieces overlap whenever their wood does, and only if they're close" (
 }
 
 fn fine_line(laid: Laid) -> List<Vector> { List.filled_by(41, i => laid.along(F64(i) / 40.0).at) }
+
+test "a piece noses up to the start only from behind it" {
+  heading: Heading = each(0..8)
+  arriving = Laid(Pose { at: Point { east: -2 }.turned(heading), heading }, :straight)
+  expect arriving.noses_up_to_start() == [0, 1, 7].has(heading)
+  expect not Laid(arriving.from, :short).noses_up_to_start()
+}

@@ -31,3 +31,15 @@ test "the goals and the signs agree on which stations are served" {
   for _ in 0..2 { tab.click("Take back") }
   expect tab.is_visible("No track yet") and tab.count(css(".goals .met")) == 0
 }
+
+test "a circuit that leaves pieces over gets no train, and a repair finishes it" {
+  tab = open_tab("/")
+  for _ in 0..7 { tab.click("Take back") }
+  lay(tab, "ULLSLLDLLSLL")
+  expect tab.is_visible("Closed, but not finished") and tab.count(css(".car")) == 0
+  expect tab.texts(css(".goals li:not(.met)"))
+    == ["Lay every piece 12 of 14", "Pass Larch Halt height 1"]
+  tab.click("Find a repair")
+  tab.click("Mend it")
+  expect tab.is_visible("All aboard!")
+}

@@ -62,3 +62,12 @@ test "the game goes on when nothing can be saved" {
   lay(tab, "SD")
   expect line(tab) == "SULLSLLSD"
 }
+
+test "an undo and a redo are saved too" {
+  tab = open_tab("/")
+  lay(tab, "SD")
+  tab.click("Undo")
+  expect line(open_tab("/")) == "SULLSLLS"
+  tab.click("Redo")
+  expect line(open_tab("/")) == "SULLSLLSD"
+}

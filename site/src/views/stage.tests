@@ -63,3 +63,9 @@ test "the compass turns with the table" {
   expect tab.attribute(css(".compass text", text: "N"), "x") == "-38"
   expect tab.attribute(css(".compass g"), "transform") == "rotate(-90)"
 }
+
+test "a station's ring is drawn 17 cm from its middle" {
+  tab = open_plan()
+  for _ in 0..5 { tab.click("Take back") }
+  expect (tab.attribute(css(".reach"), "d") else "").starts_with("M350.0 ")
+}

@@ -73,3 +73,12 @@ test "moving one curve closes the second box, as its note says" {
   tab.drag("Piece 17, left curve", "Piece 7, straight")
   expect tab.is_visible("All aboard!")
 }
+
+test "the strip colors pieces by height, and the table numbers them as the strip does" {
+  tab = open_tab("/")
+  colors = [1, 2, 5].map(number => tab.attribute(css("#piece-{number}"), "style"))
+  larch_halt = tab.attribute(css(".goals small", text: "height 1"), "style")
+  expect colors.map(color => color == larch_halt) == [false, true, true]
+  tab.click("Piece 5, straight")
+  expect tab.texts(css(".handle.selected text")) == ["5"]
+}
