@@ -1,4 +1,4 @@
-import test_tabs { css, open_tab }
+import test_tabs { css, open_tab, wait }
 import ./page_helpers { lay, spares }
 
 with test_tabs
@@ -48,4 +48,15 @@ test "pressing things at random breaks nothing" {
   tab = open_tab("/")
   tab.set_frame_rate(4)
   tab.run_random_steps(80)
+}
+
+test "the table stays in the middle when the window changes shape" {
+  tab = open_tab("/")
+  for (width, height) in [(1366, 660), (1920, 1080), (390, 800)] {
+    tab.resize(width, height)
+    wait(1s)
+    (stage, scene) = (tab.bounding_box(css(".stage")), tab.bounding_box(css(".scene")))
+    expect (scene.x + scene.width / 2.0).is_near(stage.x + stage.width / 2.0, 1.0)
+    expect (scene.y + scene.height / 2.0).is_near(stage.y + stage.height / 2.0, 1.0)
+  }
 }

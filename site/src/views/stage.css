@@ -7,8 +7,10 @@
 }
 
 .range { position: absolute; top: 14%; width: 100%; height: 86%; fill: #6f9fc026; }
-.window { position: absolute; inset: 0; }
-.scene { user-select: none; }
+.window { position: absolute; inset: 0; container-type: size; }
+
+/* The picture is as large as its frame, so that its viewBox keeps the table in the middle. */
+.scene { width: 100cqw; height: 100cqh; user-select: none; }
 
 .viewpoint {
   position: absolute;
