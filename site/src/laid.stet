@@ -16,6 +16,11 @@ pub fn Spot.is_within(self, mm: Int, other: Spot) -> Bool {
   (@x - other.x) * (@x - other.x) + (@y - other.y) * (@y - other.y) < mm * mm
 }
 
+// The claims measure with this, and spell out each limit, so they share no slip with the code.
+pub spec fn is_in_circle(spot: Spot, x: Int, y: Int, radius: Int) -> Bool {
+  (spot.x - x) * (spot.x - x) + (spot.y - y) * (spot.y - y) < radius * radius
+}
+
 pub type Laid {
   pub readonly piece: Piece,
   pub readonly from: Pose,
@@ -47,13 +52,23 @@ pub fn Laid.comes_within(self, mm: Int, center: Spot) -> Bool {
 }
 
 pub fn Laid.overlaps(self, other: Laid) -> Bool {
+  claim result == are_crossing(self, other)
+
   other.spots.any(spot => @comes_within(clearance_mm, spot))
+}
+
+pub spec fn are_crossing(a: Laid, b: Laid) -> Bool {
+  any here in a.spots { any there in b.spots { is_in_circle(here, there.x, there.y, 70) } }
+}
+
+pub proof fn crossing_is_mutual(a: Laid, b: Laid) {
+  claim are_crossing(a, b) == are_crossing(b, a)
 }
 
 // Whether a train on one of the pieces would hit the other. A ramp is judged by its worse end.
 pub fn Laid.blocks(self, other: Laid) -> Bool {
   claim result
-    == (@overlaps(other) and not (is_two_steps_over(self, other) or is_two_steps_over(other, self)))
+    == (are_crossing(self, other) and not (is_two_steps_over(self, other) or is_two_steps_over(other, self)))
 
   max(@low() - other.high(), other.low() - @high()) < headroom and @overlaps(other)
 }
@@ -66,7 +81,14 @@ pub spec fn is_two_steps_over(upper: Laid, lower: Laid) -> Bool {
 
 // Whether the piece ends close enough to touch the start, and within an eighth of its heading.
 pub fn Laid.noses_up_to_start(self) -> Bool {
+  claim result == ends_at_flag(self)
+
   @to.heading is 7 | 0 | 1
     and @spots.last() is some(end)
     and end.is_within(clearance_mm, Spot { x: 0, y: 0 })
+}
+
+pub spec fn ends_at_flag(laid: Laid) -> Bool {
+  degrees_off = min(laid.to.heading, 8 - laid.to.heading) * 45
+  degrees_off <= 45 and laid.spots.last() is some(end) and is_in_circle(end, 0, 0, 70)
 }

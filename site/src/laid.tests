@@ -1,3 +1,4 @@
+import math { pi }
 import ./exact { Heading, Point }
 import ./pose { start }
 import ./vector { Vector }
@@ -58,4 +59,58 @@ test "a piece noses up to the start only from behind it" {
   arriving = Laid(Pose { at: Point { east: -2 }.turned(heading), heading }, :straight)
   expect arriving.noses_up_to_start() == [0, 1, 7].has(heading)
   expect not Laid(arriving.from, :short).noses_up_to_start()
+}
+
+// The piece, laid so that it ends at this pose.
+fn ending_at(end: Pose, piece: Piece) -> Laid { Laid(end.then(piece.move().undone()), piece) }
+
+fn cm_from_flag(at: Point) -> F64 { at.x().cm().hypot(at.y().cm()) }
+
+// Every place within 12 cm of the flag that takes at most seven strides in each direction.
+fn places_near_flag() -> List<Point> {
+  var places = List<Point>()
+  for east in -7..=7 {
+    for northeast in -7..=7 {
+      for north in -7..=7 {
+        for northwest in -7..=7 { places.push(Point { east, northeast, north, northwest }) }
+      }
+    }
+  }
+
+  places.filter(at => cm_from_flag(at) < 12.0)
+}
+
+test "a piece noses up to the start only if it ends within 7 cm of it" {
+  (piece, heading) = (Piece.all[each(0..Piece.all.size)], each(7, 0, 1))
+  var let_off = List<F64>(), not_let_off = List<F64>()
+  for at in places_near_flag() {
+    is_let_off = ending_at(Pose { at, heading }, piece).noses_up_to_start()
+    edit side = if is_let_off { let_off } else { not_let_off }
+    side.push(cm_from_flag(at))
+  }
+
+  // None of the places lies between these two distances.
+  expect let_off.max()?.to_fixed(3) == "6.789" and not_let_off.min()?.to_fixed(3) == "7.002"
+}
+
+test "a piece's spots run from joint to joint, at most 25 mm apart" {
+  (piece, heading) = (Piece.all[each(0..Piece.all.size)], each(0..8))
+  laid = Laid(Pose { at: Point { east: 3, north: -2 }, heading }, piece)
+  expect laid.spots.size == 9
+
+  // This walks the piece in eight chords, without the centerline's help.
+  bend = F64(piece.turn) * pi / 32.0
+  chord = match piece {
+    :left | :right => 400.0 * (pi / 64.0).sin()
+    :short => 12.5
+    else => 25.0
+  }
+
+  var x = 300.0, y = -200.0, angle = F64(heading) * pi / 4.0
+  for spot in laid.spots {
+    expect F64(spot.x).is_near(x, 0.501) and F64(spot.y).is_near(y, 0.501)
+    x += chord * (angle + bend / 2.0).cos()
+    y += chord * (angle + bend / 2.0).sin()
+    angle += bend
+  }
 }

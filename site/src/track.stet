@@ -1,5 +1,5 @@
 // A track that could really be built. Whatever changes one has to make a new one with `build`.
-import ./laid { Laid, Spot, is_two_steps_over }
+import ./laid { Laid, Spot, are_crossing, crossing_is_mutual, ends_at_flag, is_two_steps_over }
 import ./level { Level, Station }
 import ./pieces { Kind, Piece, closes, end_of }
 import ./pose { Pose, start }
@@ -44,10 +44,10 @@ spec fn has_headroom(laid: [Laid], earlier: Int, later: Int) -> Bool {
   (a, b) = (laid[earlier], laid[later])
   are_the_two_ends = earlier == 0 and later + 1 == laid.size
   later - earlier == 1
-    or (are_the_two_ends and b.noses_up_to_start())
+    or (are_the_two_ends and ends_at_flag(b))
     or is_two_steps_over(a, b)
     or is_two_steps_over(b, a)
-    or not a.overlaps(b)
+    or not are_crossing(a, b)
 }
 
 pub fn build(level: Level, pieces: [Piece]) -> Track {
@@ -138,6 +138,18 @@ pub fn Track.is_closed(self) -> Bool {
   }
 
   closes(@pieces)
+}
+
+// A circuit gets nothing from the allowance for near misses, so a train never meets other track.
+pub proof fn circuit_is_clear(circuit: Track, i: Size, j: Size) {
+  require circuit.is_closed() and i < circuit.laid.size and j < circuit.laid.size and i != j
+
+  spec (a, b) = (circuit.laid[i], circuit.laid[j])
+  claim if are_crossing(a, b) and a.to != b.from and b.to != a.from {
+    is_two_steps_over(a, b) or is_two_steps_over(b, a)
+  }
+
+  crossing_is_mutual(a, b)
 }
 
 pub fn Track.is_finished(self) -> Bool {

@@ -30,6 +30,12 @@ test "the ends may touch in a near miss, but the track can't run on through the 
   expect fault_in("SLLLLLLS") == Fault.no_headroom(7, 0)
 }
 
+test "the last piece may lie on the first if it ends 6.8 cm from the flag, but not 7.1 cm" {
+  near_miss = build(meadow, row("SLsLLSsLLLLRL"))
+  expect near_miss.laid[12].blocks(near_miss.laid[0])
+  expect fault_in("SSLLsLLLSsLL") == Fault.no_headroom(11, 0)
+}
+
 test "track keeps clear of the landscape" {
   patch = Circle { x: 50, y: 0, radius: 10 }
   expect fault_in("SD") == Fault.hits(1, :ground)
