@@ -9,3 +9,11 @@ test "a circuit that isn't finished is told what it lacks" {
 
 expect explain(:no_headroom(10, 2))
   == "Piece 11 would run into piece 3. A crossing needs 2 steps of headroom."
+
+expect Obstacle.all.map(obstacle => explain(:hits(4, obstacle))) == [
+  "Piece 5 would dig into the ground.",
+  "Piece 5 would hang off the table.",
+  "Piece 5 would run into a mountain.",
+  "Piece 5 would knock a station over.",
+  "Piece 5 would be in the lake. Climb a step to bridge it.",
+]

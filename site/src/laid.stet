@@ -58,17 +58,18 @@ pub fn Laid.overlaps(self, other: Laid) -> Bool {
 }
 
 pub spec fn are_crossing(a: Laid, b: Laid) -> Bool {
-  any here in a.spots { any there in b.spots { is_in_circle(here, there.x, there.y, 70) } }
+  any here in a.spots {
+    any there in b.spots { is_in_circle(here, there.x, there.y, 70) }
+  }
 }
 
-pub proof fn crossing_is_mutual(a: Laid, b: Laid) {
-  claim are_crossing(a, b) == are_crossing(b, a)
-}
+pub proof fn crossing_is_mutual(a: Laid, b: Laid) { claim are_crossing(a, b) == are_crossing(b, a) }
 
 // Whether a train on one of the pieces would hit the other. A ramp is judged by its worse end.
 pub fn Laid.blocks(self, other: Laid) -> Bool {
   claim result
-    == (are_crossing(self, other) and not (is_two_steps_over(self, other) or is_two_steps_over(other, self)))
+    == (are_crossing(self, other)
+      and not (is_two_steps_over(self, other) or is_two_steps_over(other, self)))
 
   max(@low() - other.high(), other.low() - @high()) < headroom and @overlaps(other)
 }

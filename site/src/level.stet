@@ -1,5 +1,5 @@
 // What a puzzle is made of: a box of pieces, and a round table with a landscape on it.
-import ./laid { Laid, Spot }
+import ./laid { Laid, Spot, is_in_circle }
 import ./pieces { Kind, Piece }
 import ./vector { Vector }
 
@@ -48,10 +48,25 @@ pub fn Station.platform(self) -> Circle { Circle { x: @x, y: @y, radius: 7 } }
 pub fn Station.is_beside(self, laid: Laid) -> Bool {
   // Nobody has to jump for a train, or to board one on a slope.
   claim if result { laid.from.height == @height and laid.to.height == @height }
+  claim result == passes(laid, self)
 
   laid.low() == @height
     and laid.high() == @height
     and laid.comes_within(station_reach * 10, @platform().spot())
+}
+
+pub spec fn passes(laid: Laid, station: Station) -> Bool {
+  laid.from.height == station.height
+    and laid.to.height == station.height
+    and comes_within_cm(laid, station.x, station.y, 17)
+}
+
+pub spec fn comes_within_cm(laid: Laid, x: Int, y: Int, cm: Int) -> Bool {
+  any spot in laid.spots { is_in_circle(spot, 10 * x, 10 * y, 10 * cm) }
+}
+
+pub spec fn stays_within_cm(laid: Laid, x: Int, y: Int, cm: Int) -> Bool {
+  every spot in laid.spots { is_in_circle(spot, 10 * x, 10 * y, 10 * cm) }
 }
 
 pub data Level {

@@ -1,6 +1,6 @@
 // A track that could really be built. Whatever changes one has to make a new one with `build`.
 import ./laid { Laid, Spot, are_crossing, crossing_is_mutual, ends_at_flag, is_two_steps_over }
-import ./level { Level, Station }
+import ./level { Level, Station, comes_within_cm, passes, stays_within_cm }
 import ./pieces { Kind, Piece, closes, end_of }
 import ./pose { Pose, start }
 
@@ -25,7 +25,7 @@ pub type Track {
     @pieces.count(piece => piece.kind == kind) <= @level.stock.count(kind)
   }
   // It stays above ground and on the table, and runs into nothing there.
-  claim every it in @laid { it.low() >= 0 and obstacle_to(it, @level) is none }
+  claim every it in @laid { it.low() >= 0 and is_clear(it, @level) }
   // Wherever it overlaps itself, other than at a joint, one piece is two steps above the other.
   claim every later in 0..@laid.size {
     every earlier in 0..later { has_headroom(@laid, earlier, later) }
@@ -35,6 +35,23 @@ pub type Track {
 spec fn is_joined(laid: [Laid], pieces: [Piece]) -> Bool {
   laid.size == pieces.size and every i in 0..laid.size {
     laid[i].piece == pieces[i] and laid[i].from == (if i == 0 { start } else { laid[i - 1].to })
+  }
+}
+
+spec fn is_clear(laid: Laid, level: Level) -> Bool {
+  every obstacle: Obstacle { not hits(laid, obstacle, level) }
+}
+
+// Track reaches 3 cm to each side of its middle, and a station 7 cm.
+spec fn hits(laid: Laid, obstacle: Obstacle, level: Level) -> Bool {
+  top = level.tabletop
+  match obstacle {
+    :ground => laid.from.height < 0 or laid.to.height < 0
+    :edge => not stays_within_cm(laid, top.x, top.y, top.radius - 3)
+    :peak => any it in level.peaks { comes_within_cm(laid, it.x, it.y, it.radius + 3) }
+    :station => any it in level.stations { comes_within_cm(laid, it.x, it.y, 7 + 3) }
+    :lake => (laid.from.height < 1 or laid.to.height < 1)
+      and any it in level.lakes { comes_within_cm(laid, it.x, it.y, it.radius + 3) }
   }
 }
 
@@ -50,6 +67,22 @@ spec fn has_headroom(laid: [Laid], earlier: Int, later: Int) -> Bool {
     or not are_crossing(a, b)
 }
 
+spec fn has_fault(level: Level, pieces: [Piece], laid: [Laid], fault: Fault) -> Bool {
+  match fault {
+    :none_left(kind) => pieces.count(piece => piece.kind == kind) > level.stock.count(kind)
+    else => is_in_the_way(level, laid, fault)
+  }
+}
+
+spec fn is_in_the_way(level: Level, laid: [Laid], fault: Fault) -> Bool {
+  match fault {
+    :none_left(_) => false
+    :hits(at, obstacle) => 0 <= at < laid.size and hits(laid[at], obstacle, level)
+    :no_headroom(at, earlier) =>
+      0 <= earlier < at < laid.size and not has_headroom(laid, earlier, at)
+  }
+}
+
 pub fn build(level: Level, pieces: [Piece]) -> Track {
   claim if succeeds { result.pieces == pieces and identical(result.level, level) }
 
@@ -58,6 +91,9 @@ pub fn build(level: Level, pieces: [Piece]) -> Track {
     (any kind: Kind { level.stock.spare(kind, pieces) < 0 })
       or first_fault(level, lay_out(pieces)) is not none
   }
+
+  // The reason that's given is true, of the pieces that it names.
+  claim if fails Fault(fault) { has_fault(level, pieces, lay_out(pieces), fault) }
 
   for kind in Kind.all {
     if level.stock.spare(kind, pieces) < 0 { fail Fault.none_left(kind) }
@@ -87,9 +123,10 @@ pub fn lay_out(pieces: [Piece]) -> List<Laid> {
 
 fn first_fault(level: Level, laid: [Laid]) -> Fault? {
   claim (result is none) == every at in 0..laid.size {
-    obstacle_to(laid[at], level) is none
-      and every earlier in 0..at { has_headroom(laid, earlier, at) }
+    is_clear(laid[at], level) and every earlier in 0..at { has_headroom(laid, earlier, at) }
   }
+
+  claim if result is some(fault) { is_in_the_way(level, laid, fault) }
 
   for at, piece in laid {
     if obstacle_to(piece, level) is some(obstacle) { return Fault.hits(at, obstacle) }
@@ -104,6 +141,8 @@ fn first_fault(level: Level, laid: [Laid]) -> Fault? {
 }
 
 fn obstacle_to(laid: Laid, level: Level) -> Obstacle? {
+  claim if result is some(obstacle) { hits(laid, obstacle, level) } else { is_clear(laid, level) }
+
   if laid.low() < 0 { return :ground }
   if not level.tabletop.holds(laid) { return :edge }
   if level.peaks.any(peak => peak.touches(laid)) { return :peak }
@@ -120,8 +159,18 @@ fn are_neighbors(laid: [Laid], earlier: Int, later: Int) -> Bool {
 }
 
 pub fn Track.spare(self, kind: Kind) -> Int { @level.stock.spare(kind, @pieces) }
-pub fn Track.spare_total(self) -> Int { @level.stock.total() - @pieces.size }
-pub fn Track.serves(self, station: Station) -> Bool { @laid.any(it => station.is_beside(it)) }
+
+pub fn Track.spare_total(self) -> Int {
+  claim result == @spare(:curve) + @spare(:straight) + @spare(:short) + @spare(:ramp)
+
+  @level.stock.total() - @pieces.size
+}
+
+pub fn Track.serves(self, station: Station) -> Bool {
+  claim result == any it in @laid { passes(it, station) }
+
+  @laid.any(it => station.is_beside(it))
+}
 
 pub fn Track.missed_stations(self) -> List<Station> {
   @level.stations.filter(station => not @serves(station))
@@ -159,7 +208,7 @@ pub fn Track.is_finished(self) -> Bool {
         @pieces.count(piece => piece.kind == kind) == @level.stock.count(kind)
       })
       and every station in @level.stations {
-        any it in @laid { station.is_beside(it) }
+        any it in @laid { passes(it, station) }
       })
 
   @is_closed()

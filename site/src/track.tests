@@ -15,6 +15,14 @@ test "a curve counts against the box whichever way it's laid" {
   expect fault_in("s", level) == Fault.none_left(:short)
 }
 
+test "each kind of piece runs out at its own count" {
+  level = Level { ..meadow, stock: Stock { curves: 1, straights: 2, shorts: 3, ramps: 4 } }
+  expect build(level, row("LSSsssUUUD")).spare_total() == 0
+  for piece in Piece.all {
+    expect fault_in("LSSsssUUUD{piece.letter}", level) == Fault.none_left(piece.kind)
+  }
+}
+
 test "track crosses itself only two steps up" {
   expect fault_in("SSSSLLLLLLS") == Fault.no_headroom(10, 2)
   expect fault_in("SSSSLLLLLLs") is none
