@@ -1,43 +1,26 @@
 // The game in progress: the open box, its track, and the ways to change them.
 import storage
 import extra/undo
+import ./bench { Bench, Cursor, Refusal }
 import ./level { Level }
 import ./pieces { Piece }
 import ./progress { Progress }
-import ./repair { Repair, suggest }
 import ./swap { Swap, swapped }
-import ./track { Fault, Track, build }
-
-// Where the next piece from the box goes.
-pub type Cursor = at_end | instead_of(Size) | before(Size)
-
-pub data Refusal { pieces: List<Piece>, fault: Fault }
+import ./track { Track, build }
 
 live saved = storage.slot("mountain-railway", Progress {}, on.outside_change: follow_other_tab())
 pub live finished_boxes = @saved.value.finished
 
-pub var railway = @saved.value.track_for(@saved.value.open_level())
+var current = Bench(@saved.value.track_for(@saved.value.open_level()))
 pub var history = undo.History<Track>.new()
 
-pub var cursor = Cursor.at_end
-
-pub live selected: Size? = match @cursor {
-  :at_end => none
-  :instead_of(at) | :before(at) => at
-}
-
-// The latest change, if it couldn't be made.
-pub var refusal: Refusal? = none
-
-// What the search found for this track, or none if the player hasn't asked.
-pub var repairs: List<Repair>? = none
-pub var repair_index = 0
-
-pub live shown_repair: Repair? = if @repairs is some(found) {
-  found.get(@repair_index)
-} else {
-  none
-}
+pub live railway = @current.track
+pub live cursor = @current.cursor
+pub live selected = @cursor.selected()
+pub live refusal = @current.refusal
+pub live repairs = @current.repairs
+pub live repair_index = @current.repair_index
+pub live shown_repair = @current.shown_repair()
 
 pub var shows_lid = false
 
@@ -59,10 +42,9 @@ fn follow_other_tab() {
 }
 
 fn load(track: Track) {
-  @railway = track
+  @current = Bench(track)
   @history.clear()
   @shows_lid = false
-  settle()
 }
 
 fn save() {
@@ -73,26 +55,16 @@ fn save() {
 // Every change to the track comes through here, and is one step to undo.
 pub fn rebuild(pieces: [Piece]) {
   built = build(@railway.level, pieces) catch fault {
-    @refusal = Refusal { pieces, fault }
+    @current.refuse(Refusal { pieces, fault })
     return
   }
 
-  if built.pieces != @railway.pieces { @history.record(replace(edit @railway, built)) }
-  settle()
+  if built.pieces != @railway.pieces { @history.record(@railway) }
+  @current = Bench(built)
   save()
 }
 
-// Forgets whatever referred to the track as it was.
-fn settle() {
-  @refusal = none
-  @cursor = :at_end
-  @repairs = none
-}
-
-pub fn move_cursor(to: Cursor) {
-  @cursor = to
-  @refusal = none
-}
+pub fn move_cursor(to: Cursor) { @current.move_cursor(to) }
 
 pub fn toggle_selection(at: Size) {
   move_cursor(if @selected == at { :at_end } else { :instead_of(at) })
@@ -124,27 +96,20 @@ pub fn take_back() {
 pub fn start_over() { rebuild(copy @railway.level.opening) }
 
 pub fn undo_change() {
-  @history.undo(edit @railway)
-  settle()
+  var track = @railway
+  @history.undo(edit track)
+  @current = Bench(track)
   save()
 }
 
 pub fn redo_change() {
-  @history.redo(edit @railway)
-  settle()
+  var track = @railway
+  @history.redo(edit track)
+  @current = Bench(track)
   save()
 }
 
-pub fn find_repairs() {
-  settle()
-  @repairs = suggest(@railway)
-  @repair_index = 0
-}
-
-pub fn show_next_repair() {
-  count = @repairs?.size else 0
-  if count > 0 { @repair_index = (@repair_index + 1) % count }
-}
-
-pub fn dismiss_repairs() { @repairs = none }
+pub fn find_repairs() { @current.find_repairs() }
+pub fn show_next_repair() { @current.show_next_repair() }
+pub fn dismiss_repairs() { @current.dismiss_repairs() }
 pub fn toggle_lid() { @shows_lid = not @shows_lid }

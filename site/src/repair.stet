@@ -28,7 +28,7 @@ fn proposals(broken: Track) -> List<List<Swap>> {
 }
 
 // Making the repair's swaps gives a closed track, from no more pieces than this box has.
-spec fn mends(repair: Repair, broken: Track) -> Bool {
+pub spec fn mends(repair: Repair, broken: Track) -> Bool {
   pieces = repair.mended.pieces
   pieces == swapped(broken.pieces, repair.swaps)
     and identical(repair.mended.level, broken.level)

@@ -46,3 +46,12 @@ test "one box leads to the next, where a repair closes the near miss" {
   tab.click("Mend it")
   expect tab.is_visible("All 20 pieces are down, and the ends meet exactly.")
 }
+
+test "picking a piece doesn't send the train back to the flag" {
+  tab = open_tab("/")
+  tab.set_frame_rate(10)
+  lay(tab, "SDLLSLL")
+  wait(3s)
+  tab.click("Piece 5, straight")
+  expect tab.is_visible("Next stop: Larch Halt")
+}

@@ -1,4 +1,4 @@
-import test_tabs { css, open_tab }
+import test_tabs { BrowserTab, css, open_tab, wait }
 import ../page_helpers { lay, line, spares }
 
 with test_tabs
@@ -37,6 +37,75 @@ test "a repair is withdrawn when the track changes" {
   expect tab.texts(css(".suggestion p")) == ["That finishes the railway."]
   tab.click("Take back")
   expect tab.count(css(".suggestion")) == 0 and tab.count(css(".ghosts-mended")) == 0
+}
+
+type Upset = lay | take_back | start_over | undo | redo | other_box | other_tab
+
+// Opens a track that's two curves short of finished, with a step to undo and one to redo.
+fn open_nearly_done() -> BrowserTab {
+  tab = open_tab("/")
+  tab.store(:local, "mountain-railway", `{"tracks":{"first-climb":"SULLSLLSDLL"}}`)
+  tab.reload()
+  lay(tab, "SL")
+  tab.click("Undo")
+  tab
+}
+
+fn change_track(tab: BrowserTab, upset: Upset) {
+  before = line(tab)
+  match upset {
+    :lay => lay(tab, "L")
+    :take_back => tab.click("Take back")
+    :start_over => tab.click("Start over")
+    :undo => tab.click("Undo")
+    :redo => tab.click("Redo")
+    :other_box => tab.click("Box 2: The Last Gap")
+    :other_tab => {
+      lay(open_tab("/"), "L")
+      wait(1s)
+    }
+  }
+
+  expect line(tab) != before
+}
+
+test "however the track changes, its repair is withdrawn" {
+  set_time_limit(120s)
+  tab = open_nearly_done()
+  tab.click("Find a repair")
+  expect tab.count(css(".suggestion, .ghosts-mended")) == 2
+  change_track(tab, Upset.all[each(0..Upset.all.size)])
+  expect tab.count(css(".suggestion, .ghosts-mended, .no-repair")) == 0
+}
+
+test "however the track changes, its picked piece and its refusal are forgotten" {
+  set_time_limit(120s)
+  tab = open_nearly_done()
+  tab.press_in("Piece 12, straight", "enter")
+  tab.press("h")
+  leftovers = css(".handle.selected, .refusal p, .ghosts-refused")
+  expect tab.count(leftovers) == 3
+  change_track(tab, Upset.all[each(0..Upset.all.size)])
+  expect tab.count(leftovers) == 0
+}
+
+test "the repairs go round, and a new search starts from the first" {
+  tab = open_tab("/")
+  lay(tab, "SLLS")
+  for target in ["Find a repair", "Another", "Another"] { tab.click(target) }
+  expect tab.is_visible("Repair 1 of 2")
+  for target in ["Another", "Hide"] { tab.click(target) }
+  expect tab.count(css(".suggestion, .no-repair")) == 0 and line(tab) == "SULLSLLSLLS"
+  tab.click("Find a repair")
+  expect tab.is_visible("Repair 1 of 2")
+}
+
+test "a peek at one lid doesn't give away the next" {
+  tab = open_tab("/")
+  for target in ["Peek at the lid", "Box 1: First Climb"] { tab.click(target) }
+  expect tab.count(css(".ghosts-lid")) == 1
+  tab.click("Box 3: Round the Lake")
+  expect tab.count(css(".ghosts-lid")) == 0
 }
 
 test "a gap that's too wide has no repair, but the lid shows the way" {

@@ -1,0 +1,68 @@
+// The track on the table, together with all that refers to it. Another track takes a new Bench, so
+// nothing can be left over from the one before.
+import ./pieces { Piece }
+import ./repair { Repair, mends, suggest }
+import ./track { Fault, Track }
+
+// Where the next piece from the box goes.
+pub type Cursor = at_end | instead_of(Size) | before(Size)
+
+pub fn Cursor.selected(self) -> Size? {
+  match self {
+    :at_end => none
+    :instead_of(at) | :before(at) => at
+  }
+}
+
+pub data Refusal { pieces: List<Piece>, fault: Fault }
+
+pub type Bench {
+  pub readonly track: Track,
+  pub readonly cursor: Cursor = :at_end,
+  // The latest change, if it couldn't be made.
+  pub readonly refusal: Refusal? = none,
+  // What the search found, or none if the player hasn't asked.
+  pub readonly repairs: List<Repair>? = none,
+  pub readonly repair_index: Size = 0,
+}
+  // The repairs on offer are for this track, in this box.
+  claim if @repairs is some(found) {
+    every repair in found { mends(repair, @track) }
+  }
+  // If there are any, one of them is showing.
+  claim if @repairs is some(found) { found.is_empty() or @repair_index < found.size }
+  // Only a piece that's on the table can be picked.
+  claim if @cursor.selected() is some(at) { at < @track.pieces.size }
+  claim every method { identical(@track, old @track) }
+
+pub fn Bench.new(take track: Track) -> Bench {
+  claim identical(result.track, track)
+  claim result.cursor == :at_end and result.refusal is none and result.repairs is none
+
+  Bench { track }
+}
+
+pub fn Bench.shown_repair(self) -> Repair? {
+  claim if result is some(repair) { mends(repair, @track) }
+  claim (result is not none) == (@repairs is some(found) and not found.is_empty())
+
+  (try @repairs).get(@repair_index)
+}
+
+pub fn Bench.move_cursor(edit self, to: Cursor) {
+  require if to.selected() is some(at) { at < @track.pieces.size }
+
+  @cursor = to
+  @refusal = none
+}
+
+pub fn Bench.refuse(edit self, refusal: Refusal) { @refusal = refusal }
+
+pub fn Bench.find_repairs(edit self) { self = Bench { track: @track, repairs: suggest(@track) } }
+
+pub fn Bench.show_next_repair(edit self) {
+  count = @repairs?.size else 0
+  if count > 0 { @repair_index = (@repair_index + 1) % count }
+}
+
+pub fn Bench.dismiss_repairs(edit self) { @repairs = none }
