@@ -1,4 +1,5 @@
-// A slow, plain way to find repairs. It knows nothing of swaps or shifts, so keep it apart from them.
+// A slow, plain way to find repairs. It knows nothing of swaps or shifts, so keep it apart from
+// them.
 import random
 import ./level { Level }
 import ./pieces { Piece, end_of, spell }
@@ -26,7 +27,9 @@ fn Walk.go_on(edit self, used: Int, end: Pose, changes: Int) {
   is_over = changes == 3 or used == @pieces.size
   if is_over and end.then(@tails[used]) == start {
     letters = spell(@so_far + @pieces[used..])
-    if letters != "" { @circuits[letters] = min(changes, @circuits.get(letters) else 3) }
+    if letters != "" {
+      @circuits[letters] = min(changes, @circuits.get(letters) else 3)
+    }
   }
 
   if changes == 3 { return }
