@@ -1,5 +1,6 @@
 // A piece in its place on the table, and the room that it takes up there.
 import ./centerline { Frame }
+import ./motion { motion_of }
 import ./pieces { Piece }
 import ./pose { Pose }
 
@@ -29,6 +30,7 @@ pub type Laid {
   pub readonly spots: List<Spot>,
 }
   claim @to == @from.then(@piece.move())
+  claim motion_of(@to) == motion_of(@from).then(motion_of(@piece.move()))
 
 pub fn Laid.new(from: Pose, piece: Piece) -> Laid {
   claim result.from == from and result.piece == piece

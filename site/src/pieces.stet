@@ -1,5 +1,6 @@
 // The pieces of track, and what it means for a row of them to close.
 import ./exact { Point }
+import ./motion { Motion, motion_of }
 import ./pose { Pose, start }
 
 // What a piece is while it lies in the box.
@@ -37,9 +38,15 @@ pub fn Piece.move(self) -> Pose {
 pub fn end_of(pieces: [Piece]) -> Pose {
   claim result.height == pieces.count(piece => piece == :up) - pieces.count(piece => piece == :down)
   claim result.heading == pieces.sum(piece => piece.turn).floor_mod(8)
+  claim motion_of(result) == travel(pieces)
 
   last = pieces.last() else return start
   end_of(pieces[..pieces.size - 1]).then(last.move())
+}
+
+pub spec fn travel(pieces: [Piece]) -> Motion {
+  last = pieces.last() else return Motion {}
+  travel(pieces[..pieces.size - 1]).then(motion_of(last.move()))
 }
 
 pub fn closes(pieces: [Piece]) -> Bool { not pieces.is_empty() and end_of(pieces) == start }

@@ -1,7 +1,8 @@
 // A track that could really be built. Whatever changes one has to make a new one with `build`.
 import ./laid { Laid, Spot, are_crossing, crossing_is_mutual, ends_at_flag, is_two_steps_over }
 import ./level { Level, Station, comes_within_cm, passes, stays_within_cm }
-import ./pieces { Kind, Piece, closes, end_of }
+import ./motion { motion_of }
+import ./pieces { Kind, Piece, closes, end_of, travel }
 import ./pose { Pose, start }
 
 pub type Obstacle = ground | edge | peak | station | lake
@@ -20,6 +21,7 @@ pub type Track {
 }
   claim is_joined(@laid, @pieces)
   claim @end == end_of(@pieces) and (@laid.is_empty() or @laid[@laid.size - 1].to == @end)
+  claim motion_of(@end) == travel(@pieces)
   // It uses only pieces that are in the box.
   claim every kind: Kind {
     @pieces.count(piece => piece.kind == kind) <= @level.stock.count(kind)
