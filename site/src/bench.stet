@@ -1,7 +1,7 @@
 // The track on the table, together with all that refers to it. Another track takes a new Bench, so
 // nothing can be left over from the one before.
 import ./pieces { Piece }
-import ./repair { Repair, mends, suggest }
+import ./repair { Repair, are_the_best, mends, suggest }
 import ./track { Fault, Track }
 
 // Where the next piece from the box goes.
@@ -25,10 +25,8 @@ pub type Bench {
   pub readonly repairs: List<Repair>? = none,
   pub readonly repair_index: Size = 0,
 }
-  // The repairs on offer are for this track, in this box.
-  claim if @repairs is some(found) {
-    every repair in found { mends(repair, @track) }
-  }
+  // The repairs on offer are the best ones for this track, in this box.
+  claim if @repairs is some(found) { are_the_best(found, @track) }
   // If there are any, one of them is showing.
   claim if @repairs is some(found) { found.is_empty() or @repair_index < found.size }
   // Only a piece that's on the table can be picked.

@@ -29,14 +29,17 @@ pub type Laid {
   // These follow the middle of the piece, at most 25 mm apart.
   pub readonly spots: List<Spot>,
 }
-  claim @to == @from.then(@piece.move())
   claim motion_of(@to) == motion_of(@from).then(motion_of(@piece.move()))
+  claim spots_along(@from, @piece) returns _ and @spots == spots_along(@from, @piece)
 
 pub fn Laid.new(from: Pose, piece: Piece) -> Laid {
   claim result.from == from and result.piece == piece
 
-  spots = List.filled_by(9, i => spot_under(centerline.along(from, piece, F64(i) / 8.0)))
-  Laid { piece, from, to: from.then(piece.move()), spots }
+  Laid { piece, from, to: from.then(piece.move()), spots: spots_along(from, piece) }
+}
+
+fn spots_along(from: Pose, piece: Piece) -> List<Spot> {
+  List.filled_by(9, i => spot_under(centerline.along(from, piece, F64(i) / 8.0)))
 }
 
 fn spot_under(frame: Frame) -> Spot { Spot { x: to_mm(frame.at.x), y: to_mm(frame.at.y) } }

@@ -20,7 +20,7 @@ pub type Track {
   pub readonly end: Pose,
 }
   claim is_joined(@laid, @pieces)
-  claim @end == end_of(@pieces) and (@laid.is_empty() or @laid[@laid.size - 1].to == @end)
+  claim @laid.is_empty() or @laid[@laid.size - 1].to == @end
   claim motion_of(@end) == travel(@pieces)
   // It uses only pieces that are in the box.
   claim every kind: Kind {
@@ -94,6 +94,13 @@ pub fn build(level: Level, pieces: [Piece]) -> Track {
       or first_fault(level, lay_out(pieces)) is not none
   }
 
+  // If any track in this box has these pieces, that's the one that is built.
+  claim every other: Track {
+    if other.pieces == pieces and identical(other.level, level) {
+      succeeds and result.laid == other.laid
+    }
+  }
+
   // The reason that's given is true, of the pieces that it names.
   claim if fails Fault(fault) { has_fault(level, pieces, lay_out(pieces), fault) }
 
@@ -102,6 +109,12 @@ pub fn build(level: Level, pieces: [Piece]) -> Track {
   }
 
   laid = lay_out(pieces)
+  prove every other: Track {
+    if other.pieces == pieces { other.laid == laid }
+  } by {
+    lies_one_way(other.laid, laid, pieces)
+  }
+
   if first_fault(level, laid) is some(fault) { fail fault }
   Track { level, pieces, laid, end: end_of(pieces) }
 }
@@ -121,6 +134,18 @@ pub fn lay_out(pieces: [Piece]) -> List<Laid> {
   }
 
   laid
+}
+
+proof fn lies_one_way(a: [Laid], b: [Laid], pieces: [Piece]) {
+  require is_joined(a, pieces) and is_joined(b, pieces)
+  claim a == b
+
+  last = pieces.size - 1
+  if last >= 0 {
+    lies_one_way(a[..last], b[..last], pieces[..last])
+    prove a[last].from == b[last].from
+    prove a[last] == b[last]
+  }
 }
 
 fn first_fault(level: Level, laid: [Laid]) -> Fault? {
@@ -178,9 +203,12 @@ pub fn Track.missed_stations(self) -> List<Station> {
   @level.stations.filter(station => not @serves(station))
 }
 
+pub spec fn is_circuit(track: Track) -> Bool { track.pieces.size > 0 and track.end == start }
+
 pub fn Track.is_closed(self) -> Bool {
   // The last piece ends with just the position, heading and height that the first begins with.
   claim result == (@laid.size > 0 and @laid[@laid.size - 1].to == @laid[0].from)
+  claim result == is_circuit(self)
 
   // A train that goes round comes down as far as it went up, and has turned whole circles.
   claim if result {
@@ -193,7 +221,7 @@ pub fn Track.is_closed(self) -> Bool {
 
 // A circuit gets nothing from the allowance for near misses, so a train never meets other track.
 pub proof fn circuit_is_clear(circuit: Track, i: Size, j: Size) {
-  require circuit.is_closed() and i < circuit.laid.size and j < circuit.laid.size and i != j
+  require is_circuit(circuit) and i < circuit.laid.size and j < circuit.laid.size and i != j
 
   spec (a, b) = (circuit.laid[i], circuit.laid[j])
   claim if are_crossing(a, b) and a.to != b.from and b.to != a.from {
