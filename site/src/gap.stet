@@ -11,12 +11,20 @@ pub fn measure(end: Pose) -> Gap {
   claim (result.is_in_place() and result.eighths_left == 0 and result.steps_down == 0)
     == (end == start)
 
+  // Going as far as the gauges say would bring the loose end to the flag.
+  claim cancel_out(result.east, end.at.x()) and cancel_out(result.north, end.at.y())
+  claim result.steps_down == end.height
+
   // The turn is the shortest one that lines the ends up.
   claim (end.heading + result.eighths_left) % 8 == 0 and result.eighths_left.abs() <= 4
 
   back = end.at.turned(4)
   eighths_left = if end.heading < 4 { -end.heading } else { 8 - end.heading }
   Gap { east: back.x(), north: back.y(), eighths_left, steps_down: end.height }
+}
+
+spec fn cancel_out(a: Length, b: Length) -> Bool {
+  a.whole + b.whole == 0 and a.roots + b.roots == 0
 }
 
 pub fn Gap.is_in_place(self) -> Bool { @east.is_zero() and @north.is_zero() }

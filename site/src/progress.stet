@@ -18,6 +18,16 @@ pub fn Progress.record(edit self, track: Track) {
   // Taking a railway apart, or playing another box, never loses a tick.
   claim every id in old @finished { @finished.has(id) }
 
+  // A box earns its tick just by being finished.
+  spec box = track.level.id
+  claim every id: Text {
+    @finished.has(id) == ((old @finished).has(id) or (id == box and track.is_finished()))
+  }
+
+  // The track is filed under its own box, and no other box's is touched.
+  claim @open_box == box and @tracks.get(box) == spell(track.pieces)
+  claim every id: Text { id == box or @tracks.get(id) == (old @tracks).get(id) }
+
   @open_box = track.level.id
   @tracks[track.level.id] = spell(track.pieces)
   if track.is_finished() { @finished.push_unique(track.level.id) }
@@ -29,6 +39,17 @@ pub fn Progress.open_level(self) -> Level {
 
 // Saved letters may have been edited by hand, so they're held to the rules like any others.
 pub fn Progress.track_for(self, level: Level) -> Track {
+  claim identical(result.level, level)
+
+  // A saved track that keeps the rules is never thrown away.
+  claim every saved: Track {
+    if identical(saved.level, level)
+        and @tracks.get(level.id) is some(text)
+        and parse(text) == saved.pieces {
+      result.pieces == saved.pieces
+    }
+  }
+
   letters = @tracks.get(level.id) else return opening(level)
   pieces = parse(letters) else return opening(level)
   build(level, pieces) catch _ { opening(level) }

@@ -61,6 +61,18 @@ test "the game goes on when nothing can be saved" {
   tab.set_storage_full(true)
   lay(tab, "SD")
   expect line(tab) == "SULLSLLSD"
+  for box in ["Box 3: Round the Lake", "Box 1: First Climb"] { tab.click(box) }
+  expect line(tab) == "SULLSLLSD"
+}
+
+test "a save that makes no sense opens the first box, which can be played and saved" {
+  text = each("", "[", `{"tracks":7}`, `{"open_box":"attic"}`)
+  tab = open_tab("/")
+  tab.store(:local, "mountain-railway", text)
+  tab.reload()
+  lay(tab, "S")
+  tab.reload()
+  expect line(tab) == "SULLSLLS"
 }
 
 test "an undo and a redo are saved too" {

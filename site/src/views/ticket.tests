@@ -1,5 +1,8 @@
+import json
 import test_tabs { css, open_blank_tab, open_tab, wait }
+import ../levels
 import ../page_helpers { lay }
+import ../progress { Progress }
 
 with test_tabs
 
@@ -54,4 +57,13 @@ test "picking a piece doesn't send the train back to the flag" {
   wait(3s)
   tab.click("Piece 5, straight")
   expect tab.is_visible("Next stop: Larch Halt")
+}
+
+test "finishing the only box that's left finishes the mountain" {
+  tab = open_tab("/")
+  others = levels.all[1..].map(level => level.id)
+  tab.store(:local, "mountain-railway", json.encode(Progress { finished: others }))
+  tab.reload()
+  lay(tab, "SDLLSLL")
+  expect tab.is_visible("You've closed every railway on the mountain.")
 }
