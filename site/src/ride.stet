@@ -38,7 +38,7 @@ pub fn Route.of(track: Track) -> Route? {
 fn stop_for(station: Station, line: [Laid]) -> Stop? {
   var places = List<(F64, F64)>(), before = 0.0
   for laid in line {
-    for tenths in 1..=10 {
+    for tenths in 0..=10 {
       share = F64(tenths) / 10.0
       away = laid.along(share).at.distance(station.platform().middle())
       if station.is_beside(laid) { places.push((away, before + share * length(laid.piece))) }
@@ -48,7 +48,9 @@ fn stop_for(station: Station, line: [Laid]) -> Stop? {
   }
 
   (_, distance) = try places.min()
-  Stop { name: station.name, distance }
+
+  // A stop at the flag comes at the end of the lap, or the train would roll past and jump back.
+  Stop { name: station.name, distance: if distance == 0.0 { before } else { distance } }
 }
 
 // Returns the piece at a distance, which may be on any lap, and the share of it that's behind.
