@@ -37,3 +37,12 @@ test "keys lay nothing while the rules are open" {
   tab.click("Close")
   expect line(tab) == "SULLSLL"
 }
+
+test "the keys do no harm on an empty table" {
+  tab = open_tab("/")
+  tab.click("Box 3: Round the Lake")
+  for key in ["backspace", "backspace", "f"] { tab.press(key) }
+  expect line(tab) == "" and tab.count(css(".no-repair")) == 1
+  tab.press("ctrl+z")
+  expect line(tab) == "S"
+}

@@ -43,3 +43,11 @@ test "a circuit that leaves pieces over gets no train, and a repair finishes it"
   tab.click("Mend it")
   expect tab.is_visible("All aboard!")
 }
+
+test "the goal of laying every piece is met only by the last one" {
+  tab = open_tab("/")
+  lay(tab, "SDLLSL")
+  expect tab.texts(css(".goals li:not(.met)")) == ["Lay every piece 13 of 14", "Close the circuit"]
+  lay(tab, "L")
+  expect tab.count(css(".goals .met")) == 4
+}

@@ -21,6 +21,22 @@ test "a piece is picked on the table, to take it out or to put one before it" {
   expect line(tab) == "SULLULL"
 }
 
+test "picking a piece again lets go of it, and of the last refusal" {
+  tab = open_tab("/")
+  tab.click("Piece 2, ramp up")
+  lay(tab, "D")
+  expect tab.count(css(".handle.selected, .refusal p")) == 2
+  tab.click("Piece 2, ramp up")
+  expect tab.count(css(".handle.selected, .refusal p")) == 0
+}
+
+test "swapping a piece for its twin leaves nothing to undo" {
+  tab = open_tab("/")
+  tab.click("Piece 5, straight")
+  lay(tab, "S")
+  expect line(tab) == "SULLSLL" and tab.is_disabled("Undo")
+}
+
 test "a ramp can be flipped when the box has no more" {
   tab = open_tab("/")
   lay(tab, "U")

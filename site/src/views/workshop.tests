@@ -118,3 +118,16 @@ test "a gap that's too wide has no repair, but the lid shows the way" {
   tab.click("Peek at the lid")
   expect tab.count(css(".ghosts-lid path")) == 0
 }
+
+test "a circuit that can't be bettered isn't said to have a gap" {
+  tab = open_tab("/")
+  tab.store(
+    :local,
+    "mountain-railway",
+    `{"open_box":"over-and-under","tracks":{"over-and-under":"LLLLULLLLD"}}`,
+  )
+  tab.reload()
+  tab.click("Find a repair")
+  expect tab.texts(css(".no-repair"))
+    == ["No swap of up to three pieces gets this circuit nearer to finished."]
+}
