@@ -156,8 +156,16 @@ fn first_fault(level: Level, laid: [Laid]) -> Fault? {
   claim if result is some(fault) { is_in_the_way(level, laid, fault) }
 
   for at, piece in laid {
+    // Without these invariants the proof only just passes, and an edit elsewhere can lose it.
+    invariant every i in 0..at {
+      is_clear(laid[i], level) and every j in 0..i { has_headroom(laid, j, i) }
+    }
+
     if obstacle_to(piece, level) is some(obstacle) { return Fault.hits(at, obstacle) }
     for earlier in 0..at {
+      // The piece is clear of those that it has been compared with.
+      invariant every j in 0..earlier { has_headroom(laid, j, at) }
+
       if not are_neighbors(laid, earlier, at) and laid[earlier].blocks(piece) {
         return Fault.no_headroom(at, earlier)
       }
