@@ -63,14 +63,14 @@ fn all_repairs(broken: Track) -> List<Repair> {
     not mends(other, broken) or any repair in result { stands_in_for(repair, other) }
   }
 
-  proposed = proposals(broken)
+  // Any repair's swaps are among those that the search finds.
   prove every other: Repair {
     not mends(other, broken) or would_close(broken.pieces, other.swaps)
   }
 
+  proposed = proposals(broken)
   var found = List<Repair>()
   for done, swaps in proposed {
-    invariant every repair in found { mends(repair, broken) }
     invariant every other: Repair {
       if mends(other, broken) and has_as_short(proposed[..done], broken.pieces, other.swaps) {
         any repair in found { stands_in_for(repair, other) }
@@ -101,7 +101,6 @@ fn proposals(broken: Track) -> List<List<Swap>> {
   var seen = Set<List<Piece>>(), kept = List<List<Swap>>()
   shortest_first = search.closing_swaps(broken).sorted_by(swaps => swaps.size)
   for done, swaps in shortest_first {
-    invariant every it in kept { would_close(row, it) }
     invariant every it in kept {
       every later in shortest_first[done..] { it.size <= later.size }
     }

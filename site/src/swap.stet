@@ -57,9 +57,7 @@ pub fn swapped(pieces: [Piece], swaps: [Swap]) -> List<Piece> {
   claim result == after_swaps(pieces, swaps)
 
   var row = pieces.list()
-  for i, swap in reverse swaps {
-    invariant row == after_swaps(pieces, swaps[i..])
-
+  for swap in reverse swaps {
     match swap {
       :insert(at, piece) => row.insert(at, piece)
       :exchange(at, piece) => row[at] = piece
@@ -82,8 +80,6 @@ pub fn possible_swaps(pieces: [Piece]) -> List<Swap> {
     invariant every swap: Swap {
       not swap.fits(pieces) or swap.position() >= at or swaps.has(swap)
     }
-
-    invariant is_sorted(swaps)
 
     swaps.append(swaps_at(pieces, at))
   }

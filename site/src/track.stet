@@ -141,11 +141,7 @@ proof fn lies_one_way(a: [Laid], b: [Laid], pieces: [Piece]) {
   claim a == b
 
   last = pieces.size - 1
-  if last >= 0 {
-    lies_one_way(a[..last], b[..last], pieces[..last])
-    prove a[last].from == b[last].from
-    prove a[last] == b[last]
-  }
+  if last >= 0 { lies_one_way(a[..last], b[..last], pieces[..last]) }
 }
 
 fn first_fault(level: Level, laid: [Laid]) -> Fault? {

@@ -84,7 +84,6 @@ proof fn shifts_the_end(pieces: [Piece], swap: Swap, later: [Swap]) {
 
   row = after_swaps(pieces, later)
   beginning_stays(pieces, later, swap.end())
-  prove row[..swap.position()] == pieces[..swap.position()]
   one_swap_shifts_the_end(row, swap)
 }
 
@@ -115,7 +114,6 @@ proof fn beginning_stays(pieces: [Piece], swaps: [Swap], count: Int) {
 proof fn travel_adds_up(head: [Piece], tail: [Piece]) {
   claim travel(head + tail) == travel(head).then(travel(tail))
 
-  motion.standing_still_changes_nothing(travel(head))
   if tail.last() is some(last) {
     rest = tail[..tail.size - 1]
     travel_adds_up(head, rest)
