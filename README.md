@@ -40,32 +40,60 @@ that leave the fewest pieces and stations over, and of those, the ones with the 
 
 ## What's proved
 
-These hold for every track that the page can have, including one that's loaded from storage. They
-say nothing of a call that panics, as one would if its numbers overflowed.
+These hold for every track in any box, including one that's loaded from storage. They say nothing of
+a call that panics, as one would if its numbers overflowed.
+
+**Closure.** The proofs take each piece's shape as given.
 
 - Each piece begins exactly where the one before it ends.
 - A track counts as closed just when its last piece ends with the position, heading and height that
   its first begins with. It then has as many ramps down as up, and has turned whole circles.
 - Two positions compare as equal just when they're really the same point, because √2 is irrational.
-- The gap's three measures are all zero just when the loose end is at the start.
+- The gap's three measures are the way back to the start, and are all zero just when the loose end
+  is there.
+
+**Rules 2 to 5.** Distances are measured from nine points along each piece's middle, rounded to a
+millimeter. The proofs take those points as given.
+
 - No track uses more of any kind of piece than its box holds, or goes below the ground.
-- Pieces that are found to overlap have two steps of headroom, apart from those that rule 2 lets off.
-- A track is refused only if the box runs out, or an obstacle or a lack of headroom is found.
-- A track is finished just when it's closed, uses every piece and is found to pass every station.
-  A piece that passes a station is level and at its height. Only a finished track gets a train's route.
-- Each suggested repair has one to three swaps. Making them gives a closed track from the same box,
-  for which all of the above holds.
+- Pieces that come within 7 cm have two steps of headroom, apart from those that rule 2 lets off. On
+  a closed track, the only pieces let off are those that share a joint.
+- Track keeps 3 cm inside the table's edge, and 3 cm from peaks and stations. It also keeps 3 cm
+  from a lake, unless both ends of the piece are a step up or more.
+- A track is refused just when it breaks one of those rules, and the reason that's given is true.
+- A station is passed just when a level piece at its height comes within 17 cm.
+- A track is finished just when it's closed, uses every piece and passes every station. Only a
+  finished track gets a train's route.
+
+**Repairs.**
+
+- Each repair has one to three swaps. Making them gives a closed track from the same box, for which
+  all of the above holds.
+- If there's any such repair, one to three are offered. For a track that's already closed, only a
+  repair that leaves fewer pieces and stations over counts.
+- No repair leaves fewer over than one that's offered, or leaves as many and has fewer swaps.
+- The repairs on offer are for the track on the table, in the open box. The proof stops at the
+  page's state, and doesn't cover how that's drawn.
+
+**Saving.** The proofs stop short of the browser's storage, and of spelling a track in letters.
+
+- Saving one box's track changes no other's. A box gets its tick just by being finished, and keeps it.
+- A saved track that keeps the rules is loaded as it is.
+
+That a picked piece is on the table is checked on every pick, and it's proved to stay so.
 
 ## What's only tested
 
-- The pieces' shapes, which are compared with trigonometry.
-- Finding what a piece overlaps, touches or passes, and whether it ends beside the flag. That uses
-  points along its middle, rounded to a millimeter, and has no part in deciding closure.
-- That the search misses no repair. On five tracks, it's compared with trying every three changes.
-- What a swap does to a row, which repairs are chosen, and the words for them and for the gap.
+- The pieces' shapes and the nine points along them, which are compared with trigonometry. They're
+  close enough together to find any overlap of the wood.
+- Which count in the box each piece is taken from.
+- That three repairs are offered when three tie, and that they differ. In all seven boxes, the search
+  and its choices are also compared with trying every three changes.
+- The words for repairs, refusals and the gap, and that a track reads back from its letters.
 - That every box can be finished, and that the train fits under a bridge and calls at each station.
-- The page itself: its controls, figures, outlines, saving and phone layout. The scenery has mostly
-  been checked by eye, and nobody has listened to the whistle.
+- The page itself: its controls, figures, outlines, saving and phone layout. Undo, changing boxes and
+  play in two tabs are compared with a model. The scenery has mostly been checked by eye, and nobody
+  has listened to the whistle.
 
 Run it all with `stet prove --thorough` and `stet test --thorough --scripts`.
 
@@ -78,8 +106,9 @@ It's all in site/src.
 | exact, pose, pieces, gap | Exact positions, closure and the gap |
 | centerline, laid, level, track | The room that a piece takes up, and the rules for a whole track |
 | swap, search, repair | The search for repairs |
+| motion, proofs/search | Why the search misses nothing. Only proofs use these |
 | levels, progress, ride | The seven boxes, what's saved, and the train's journey |
-| game, train, keys | The page's state |
+| bench, game, train, keys | The page's state |
 | scene/ | Solids for the landscape, track and train, and a camera that turns them into paths |
 | views/ | The markup and its styles |
 

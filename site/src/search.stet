@@ -13,6 +13,7 @@ part proofs/search
 
 type Trial { swap: Swap, shift: Pose }
 
+// What the search works out once for a track.
 type Search {
   pieces: ProofOnly<List<Piece>>,
   end: Pose,
