@@ -1,6 +1,23 @@
-import test_tabs { BrowserTab, css }
+import json
+import test_tabs { BrowserTab, css, open_blank_tab }
 import ./pieces { Piece, row, spell }
+import ./progress { Progress }
 import ./views/tray { label }
+
+// Opens the page as if it had been left with this track in this box.
+pub fn open_saved(box: Str, letters: Str) -> BrowserTab {
+  var progress = Progress { open_box: box }
+  progress.tracks[box] = letters
+  tab = open_blank_tab()
+  tab.store(:local, "mountain-railway", json.encode(progress))
+  tab.visit("/")
+  tab
+}
+
+pub fn saved_line(tab: BrowserTab, box: Str) -> Text? {
+  progress = json.decode<Progress>(try tab.stored(:local, "mountain-railway"))
+  progress.tracks.get(box)
+}
 
 pub fn lay(tab: BrowserTab, letters: Str) {
   for piece in row(letters) { tab.click(label(piece)) }

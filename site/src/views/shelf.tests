@@ -1,5 +1,5 @@
 import test_tabs { css, open_tab, wait }
-import ../page_helpers { lay, line }
+import ../page_helpers { lay, line, saved_line }
 
 with test_tabs
 
@@ -82,4 +82,11 @@ test "an undo and a redo are saved too" {
   expect line(open_tab("/")) == "SULLSLLS"
   tab.click("Redo")
   expect line(open_tab("/")) == "SULLSLLSD"
+}
+
+test "opening a box doesn't erase a track that this tab hasn't heard of yet" {
+  tab = open_tab("/")
+  tab.store(:local, "mountain-railway", `{"tracks":{"summit":"SSULL"}}`, is_heard: false)
+  tab.click("Box 7: The Summit Line")
+  expect saved_line(tab, "summit") == "SSULL" and line(tab) == "SSULL"
 }
