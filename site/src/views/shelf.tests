@@ -1,5 +1,5 @@
 import test_tabs { css, open_tab, wait }
-import ../page_helpers { lay, line, saved_line }
+import ../page_helpers { lay, line, open_saved, saved_line }
 
 with test_tabs
 
@@ -89,4 +89,23 @@ test "opening a box doesn't erase a track that this tab hasn't heard of yet" {
   tab.store(:local, "mountain-railway", `{"tracks":{"summit":"SSULL"}}`, is_heard: false)
   tab.click("Box 7: The Summit Line")
   expect saved_line(tab, "summit") == "SSULL" and line(tab) == "SSULL"
+}
+
+test "only a change to a track replaces the one that's saved" {
+  set_time_limit(120s)
+
+  // The page can't spell this, so any write would show.
+  tab = open_saved("first-climb", "S?")
+  for key in ["ctrl+z", "ctrl+shift+z", "f", "p", "h", "escape"] {
+    tab.press(key)
+    expect saved_line(tab, "first-climb") == "S?"
+  }
+
+  for target in ["Box 2: The Last Gap", "Box 1: First Climb", "Piece 1, straight", "Straight"] {
+    tab.press_in(target, "enter")
+    expect saved_line(tab, "first-climb") == "S?"
+  }
+
+  lay(tab, "S")
+  expect saved_line(tab, "first-climb") == "SULLSLLS"
 }
