@@ -89,6 +89,7 @@ That a picked piece is on the table is checked on every pick, and it's proved to
 - Which count in the box each piece is taken from.
 - That three repairs are offered when three tie, and that they differ. In all seven boxes, the search
   and its choices are also compared with trying every three changes.
+- That only a change to a track replaces the one that's saved.
 - The words for repairs, refusals and the gap, and that a track reads back from its letters.
 - That every box can be finished, and that the train fits under a bridge and calls at each station.
 - The page itself: its controls, figures, outlines, saving and phone layout. Undo, changing boxes and

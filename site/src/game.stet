@@ -31,8 +31,8 @@ pub fn consider(piece: Piece?) { @considered = piece }
 
 pub fn open_box(level: Level) {
   if level.id == @railway.level.id { return }
+  @saved.change(progress => progress.open_box = level.id)
   load(@saved.value.track_for(level))
-  save()
 }
 
 // If this tab kept its own track and history, its next change would erase the other tab's work.
@@ -47,8 +47,8 @@ fn load(track: Track) {
   @shows_lid = false
 }
 
-fn save() {
-  track = copy @railway
+fn change_to(track: Track) {
+  @current = Bench(track)
   @saved.change(progress => progress.record(track))
 }
 
@@ -59,9 +59,12 @@ pub fn rebuild(pieces: [Piece]) {
     return
   }
 
-  if built.pieces != @railway.pieces { @history.record(@railway) }
-  @current = Bench(built)
-  save()
+  if built.pieces == @railway.pieces {
+    @current = Bench(built)
+  } else {
+    @history.record(@railway)
+    change_to(built)
+  }
 }
 
 pub fn move_cursor(to: Cursor) { @current.move_cursor(to) }
@@ -96,17 +99,13 @@ pub fn take_back() {
 pub fn start_over() { rebuild(copy @railway.level.opening) }
 
 pub fn undo_change() {
-  var track = @railway
-  @history.undo(edit track)
-  @current = Bench(track)
-  save()
+  var track = copy @railway
+  if @history.undo(edit track) { change_to(track) }
 }
 
 pub fn redo_change() {
-  var track = @railway
-  @history.redo(edit track)
-  @current = Bench(track)
-  save()
+  var track = copy @railway
+  if @history.redo(edit track) { change_to(track) }
 }
 
 pub fn find_repairs() { @current.find_repairs() }

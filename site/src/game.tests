@@ -45,13 +45,13 @@ fn Player.play(edit self, move: Move, edit kept: Kept) {
   match move {
     :lay(piece) => @change_to("{now}{piece.letter}", edit kept)
     :take_back => if now != "" { @change_to(now[..now.size - 1], edit kept) }
-    :undo => {
-      if not @undos.is_empty() { @redos.push(now) }
-      @save(@undos.pop() else now, edit kept)
+    :undo => if @undos.pop() is some(letters) {
+      @redos.push(now)
+      @save(letters, edit kept)
     }
-    :redo => {
-      if not @redos.is_empty() { @undos.push(now) }
-      @save(@redos.pop() else now, edit kept)
+    :redo => if @redos.pop() is some(letters) {
+      @undos.push(now)
+      @save(letters, edit kept)
     }
     :search => {
       found = repair.suggest(built(@box, now) else panic("the model broke a rule"))
