@@ -109,3 +109,8 @@ test "only a change to a track replaces the one that's saved" {
   lay(tab, "S")
   expect saved_line(tab, "first-climb") == "SULLSLLS"
 }
+
+test "one bad piece at the end of a saved track doesn't lose the rest" {
+  good = "SSULLsLLLULUsLLLLLRULLLDSSRDLLLLLDD"
+  expect line(open_saved("summit", "{good}S")) == good
+}
