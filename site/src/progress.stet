@@ -50,6 +50,16 @@ pub fn Progress.track_for(self, level: Level) -> Track {
     }
   }
 
+  // One that breaks a rule keeps every piece that it can.
+  claim every kept: Track {
+    if identical(kept.level, level)
+        and @tracks.get(level.id) is some(text)
+        and parse(text) is some(saved)
+        and saved.starts_with(kept.pieces) {
+      saved.starts_with(result.pieces) and result.pieces.size >= kept.pieces.size
+    }
+  }
+
   letters = @tracks.get(level.id) else return opening(level)
   pieces = parse(letters) else return opening(level)
   build(level, pieces) catch _ { opening(level) }
