@@ -78,7 +78,8 @@ millimeter. The proofs take those points as given.
 **Saving.** The proofs stop short of the browser's storage, and of spelling a track in letters.
 
 - Saving one box's track changes no other's. A box gets its tick just by being finished, and keeps it.
-- A saved track that keeps the rules is loaded as it is.
+- A saved track that keeps the rules is loaded as it is. Any other is cut back to the longest
+  beginning that keeps them.
 
 That a picked piece is on the table is checked on every pick, and it's proved to stay so.
 

@@ -62,7 +62,17 @@ pub fn Progress.track_for(self, level: Level) -> Track {
 
   letters = @tracks.get(level.id) else return opening(level)
   pieces = parse(letters) else return opening(level)
-  build(level, pieces) catch _ { opening(level) }
+  for size in reverse 0..=min(pieces.size, level.stock.total()) {
+    invariant every kept: Track {
+      if identical(kept.level, level) and pieces.starts_with(kept.pieces) {
+        kept.pieces.size <= size
+      }
+    }
+
+    return build(level, pieces[..size]) catch _ { continue }
+  }
+
+  panic("an empty track can't be built")
 }
 
 fn opening(level: Level) -> Track {

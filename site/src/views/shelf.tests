@@ -34,8 +34,8 @@ test "the near miss in the second box doesn't count" {
   expect tab.count(css(".shelf .done")) == 0
 }
 
-test "a saved track that breaks the rules isn't loaded" {
-  (letters, loaded) = each(("SUL", "SUL"), ("SDU", "SULLSLL"), ("s", "SULLSLL"), ("S?", "SULLSLL"))
+test "a saved track is loaded as far as it keeps the rules" {
+  (letters, loaded) = each(("SUL", "SUL"), ("SDU", "S"), ("s", ""), ("S?", "SULLSLL"))
   tab = open_tab("/")
   tab.store(:local, "mountain-railway", "\{\"tracks\":\{\"first-climb\":\"{letters}\"}}")
   tab.reload()
