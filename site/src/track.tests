@@ -1,5 +1,6 @@
 import ./helpers { meadow }
 import ./level { Circle, Stock }
+import ./levels
 import ./pieces { row }
 
 fn fault_in(letters: Str, level: Level = meadow) -> Fault? {
@@ -42,6 +43,11 @@ test "the last piece may lie on the first if it ends 6.8 cm from the flag, but n
   near_miss = build(meadow, row("SLsLLSsLLLLRL"))
   expect near_miss.laid[12].blocks(near_miss.laid[0])
   expect fault_in("SSLLsLLLSsLL") == Fault.no_headroom(11, 0)
+}
+
+test "the last piece can't cut across the first, on the ground or one step over it" {
+  expect fault_in("SSLLSLLSLULLD", levels.all[0]) == Fault.no_headroom(12, 0)
+  expect fault_in("ULLSLLLSLLS", levels.all[0]) == Fault.no_headroom(10, 0)
 }
 
 test "track keeps clear of the landscape" {
