@@ -223,6 +223,17 @@ pub fn Track.is_closed(self) -> Bool {
   closes(@pieces)
 }
 
+// No track runs through itself. Apart from the joints, all that can touch is the loose end and the
+// start, and then none of the last piece's middle is more than a centimeter past the flag.
+pub proof fn only_the_ends_touch(track: Track, earlier: Size, later: Size) {
+  require earlier + 1 < later < track.laid.size
+
+  spec (a, b) = (track.laid[earlier], track.laid[later])
+  claim if are_crossing(a, b) and not is_two_steps_over(a, b) and not is_two_steps_over(b, a) {
+    a.from == start and b.to == track.end and every spot in b.spots { spot.x <= 10 }
+  }
+}
+
 // A circuit gets nothing from the allowance for near misses, so a train never meets other track.
 pub proof fn circuit_is_clear(circuit: Track, i: Size, j: Size) {
   require is_circuit(circuit) and i < circuit.laid.size and j < circuit.laid.size and i != j
