@@ -28,7 +28,8 @@ radius is 20 cm. A ramp climbs one step. Curves and ramps can be laid either way
 2. **A crossing needs two steps of headroom,** from the lower piece's higher end to the upper
    piece's lower end. Pieces count as crossing when their middles come within about 7 cm. Pieces
    that follow each other are let off. So are the first and the last, if the last ends within 7 cm
-   of the flag and within 45° of the start's heading, since otherwise a near miss couldn't be laid.
+   of the flag and within 45° of the start's heading, and runs at most 1 cm past the flag. Otherwise
+   a near miss couldn't be laid.
 3. **Only pieces from the box are used,** by the player and by a repair.
 4. **A station is passed** by a level piece at its own height, within 17 cm of its middle.
 5. **Track stays on the table** and above ground, out of peaks and stations, and at least a step
@@ -57,7 +58,8 @@ millimeter. The proofs take those points as given.
 
 - No track uses more of any kind of piece than its box holds, or goes below the ground.
 - Pieces that come within 7 cm have two steps of headroom, apart from those that rule 2 lets off. On
-  a closed track, the only pieces let off are those that share a joint.
+  a closed track, the only pieces let off are those that share a joint. On any other, the last piece
+  may also touch the first, but then its middle is never more than 1 cm past the flag.
 - Track keeps 3 cm inside the table's edge, and 3 cm from peaks and stations. It also keeps 3 cm
   from a lake, unless both ends of the piece are a step up or more.
 - A track is refused just when it breaks one of those rules, and the reason that's given is true.

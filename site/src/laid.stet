@@ -10,6 +10,9 @@ pub const headroom = 2
 // Track is 60 mm wide, so two pieces overlap if their middles come nearer than this.
 const clearance_mm = 70
 
+// The second box's near miss runs this far past the flag. Any further counts as crossing the start.
+const overshoot_mm = 10
+
 // A place seen from above, in whole millimeters.
 pub data Spot { x: Int, y: Int }
 
@@ -85,16 +88,21 @@ pub spec fn is_two_steps_over(upper: Laid, lower: Laid) -> Bool {
   }
 }
 
-// Whether the piece ends close enough to touch the start, and within an eighth of its heading.
+// Whether the piece ends close enough to touch the start, and within an eighth of its heading,
+// without running on over it.
 pub fn Laid.noses_up_to_start(self) -> Bool {
   claim result == ends_at_flag(self)
 
   @to.heading is 7 | 0 | 1
     and @spots.last() is some(end)
     and end.is_within(clearance_mm, Spot { x: 0, y: 0 })
+    and @spots.all(spot => spot.x <= overshoot_mm)
 }
 
 pub spec fn ends_at_flag(laid: Laid) -> Bool {
   degrees_off = min(laid.to.heading, 8 - laid.to.heading) * 45
-  degrees_off <= 45 and laid.spots.last() is some(end) and is_in_circle(end, 0, 0, 70)
+  degrees_off <= 45
+    and laid.spots.last() is some(end)
+    and is_in_circle(end, 0, 0, 70)
+    and every spot in laid.spots { spot.x <= 10 }
 }

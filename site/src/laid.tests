@@ -83,7 +83,7 @@ fn places_near_flag() -> List<Point> {
 test "a piece noses up to the start only if it ends within 7 cm of it" {
   (piece, heading) = (Piece.all[each(0..Piece.all.size)], each(7, 0, 1))
   var let_off = List<F64>(), not_let_off = List<F64>()
-  for at in places_near_flag() {
+  for at in places_near_flag().filter(it => it.x().cm() <= 1.0) {
     is_let_off = ending_at(Pose { at, heading }, piece).noses_up_to_start()
     edit side = if is_let_off { let_off } else { not_let_off }
     side.push(cm_from_flag(at))
@@ -91,6 +91,13 @@ test "a piece noses up to the start only if it ends within 7 cm of it" {
 
   // None of the places lies between these two distances.
   expect let_off.max()?.to_fixed(3) == "6.789" and not_let_off.min()?.to_fixed(3) == "7.002"
+}
+
+test "any piece can meet the start, or run a centimeter past it, but no further" {
+  piece = Piece.all[each(0..Piece.all.size)]
+  for at in places_near_flag().filter(it => cm_from_flag(it) < 6.9) {
+    expect ending_at(Pose { at }, piece).noses_up_to_start() == (at.x().cm() < 1.05)
+  }
 }
 
 test "a piece's spots run from joint to joint, at most 25 mm apart" {

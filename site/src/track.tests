@@ -39,9 +39,13 @@ test "the ends may touch in a near miss, but the track can't run on through the 
   expect fault_in("SLLLLLLS") == Fault.no_headroom(7, 0)
 }
 
-test "the last piece may lie on the first if it ends 6.8 cm from the flag, but not 7.1 cm" {
-  near_miss = build(meadow, row("SLsLLSsLLLLRL"))
-  expect near_miss.laid[12].blocks(near_miss.laid[0])
+test "the last piece may touch the first if it ends 6.8 cm short of the flag, but not 7.1 cm" {
+  near_miss = build(meadow, row("sLLsLSLLLLRL"))
+  expect near_miss.laid[11].blocks(near_miss.laid[0])
+  expect fault_in("LLLRLLsLLSLsLL") == Fault.no_headroom(13, 0)
+
+  // These end as far from the flag as those two, but beyond it.
+  expect fault_in("SLsLLSsLLLLRL") == Fault.no_headroom(12, 0)
   expect fault_in("SSLLsLLLSsLL") == Fault.no_headroom(11, 0)
 }
 
