@@ -98,3 +98,13 @@ test "the strip colors pieces by height, and the table numbers them as the strip
   tab.click("Piece 5, straight")
   expect tab.texts(css(".handle.selected text")) == ["5"]
 }
+
+test "a refusal calls a piece by the number that it has on the table" {
+  tab = open_tab("/")
+  tab.click("Piece 2, ramp up")
+  tab.click("Take out 2")
+
+  // It's the straight that would get wet, and piece 4 is a curve.
+  expect tab.texts(css(".refusal p"))
+    == ["Piece 5 would be in the lake. Climb a step to bridge it."]
+}
