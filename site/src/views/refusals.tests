@@ -1,0 +1,68 @@
+// Tries each kind of change all along a line. A model keeps a name on each piece as it's moved
+// about, so it knows which ones a refusal should blame.
+import test_tabs { BrowserTab, css }
+import ../levels
+import ../page_helpers { open_saved }
+import ../pieces { Piece, row }
+import ../track { Fault, build }
+
+with test_tabs
+
+type Attempt = take_out | put_before | swap | move_back
+
+data Named { piece: Piece, name: Text }
+
+fn attempt(tab: BrowserTab, kind: Attempt, at: Size, edit model: List<Named>) {
+  label = "Piece {at + 1}, {model[at].piece.noun}"
+  new_piece = Named { piece: :right, name: "the new right curve" }
+  tab.press_in(if kind == :move_back { "Move {label}" } else { label }, "space")
+  match kind {
+    :take_out => {
+      tab.press("backspace")
+      _ = model.remove(at)
+    }
+    :put_before => {
+      tab.click("before {at + 1}")
+      tab.press("r")
+      model.insert(at, new_piece)
+    }
+    :swap => {
+      tab.press("r")
+      model[at] = new_piece
+    }
+    :move_back => {
+      for key in ["home", "space"] { tab.press(key) }
+      moved = model.remove(at)
+      model.insert(0, moved)
+    }
+  }
+}
+
+fn fault_in(model: [Named]) -> Fault? {
+  _ = build(levels.all[3], model.map(it => it.piece)) catch fault { return fault }
+  none
+}
+
+test "whatever the change, a refusal blames the pieces that are at fault" {
+  set_time_limit(120s)
+  (kind, letters) = (Attempt.all[each(0..Attempt.all.size)], "SSLRRRURRRUSRS")
+  tab = open_saved(levels.all[3].id, letters)
+  var refusals = 0
+  for at in 1..letters.size {
+    var model =
+      List.filled_by(letters.size, i => Named { piece: row(letters)[i], name: "piece {i + 1}" })
+    attempt(tab, kind, at, edit model)
+    said = tab.texts(css(".refusal p")).join("").lower_ascii()
+    expect match fault_in(model) {
+      some(:hits(culprit, _)) => said.starts_with("{model[culprit].name} would ")
+      some(:no_headroom(a, b)) =>
+        said.starts_with("{model[a].name} would run into {model[b].name}.")
+      else => said == ""
+    }
+
+    if said != "" { refusals += 1 }
+    tab.press(if said == "" { "ctrl+z" } else { "escape" })
+  }
+
+  expect refusals >= 3
+}
