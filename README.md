@@ -35,9 +35,12 @@ radius is 20 cm. A ramp climbs one step. Curves and ramps can be laid either way
 5. **Track stays on the table** and above ground, out of peaks and stations, and at least a step
    above a lake. Trees move out of its way.
 
-A change that breaks a rule is refused whole, with the reason. A swap adds, exchanges, flips or
-removes one piece, so moving a piece takes two. The page offers up to three repairs. They're the ones
-that leave the fewest pieces and stations over, and of those, the ones with the fewest swaps.
+A change that breaks a rule is refused whole, with the reason, which calls pieces by the numbers that
+they have on the table.
+
+A swap adds, exchanges, flips or removes one piece, so moving a piece takes two. The page offers up
+to three repairs. They're the ones that leave the fewest pieces and stations over, and of those, the
+ones with the fewest swaps.
 
 ## What's proved
 
@@ -63,6 +66,7 @@ millimeter. The proofs take those points as given.
 - Track keeps 3 cm inside the table's edge, and 3 cm from peaks and stations. It also keeps 3 cm
   from a lake, unless both ends of the piece are a step up or more.
 - A track is refused just when it breaks one of those rules, and the reason that's given is true.
+  Putting that reason into words, with the right pieces' numbers, is only tested.
 - A station is passed just when a level piece at its height comes within 17 cm.
 - A track is finished just when it's closed, uses every piece and passes every station. Only a
   finished track gets a train's route.
@@ -112,7 +116,7 @@ It's all in site/src.
 | swap, search, repair | The search for repairs |
 | motion, proofs/search | Why the search misses nothing. Only proofs use these |
 | levels, progress, ride | The seven boxes, what's saved, and the train's journey |
-| bench, game, train, keys | The page's state |
+| bench, change, game, train, keys | The page's state |
 | scene/ | Solids for the landscape, track and train, and a camera that turns them into paths |
 | views/ | The markup and its styles |
 

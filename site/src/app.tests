@@ -28,7 +28,7 @@ test "starting over can be undone and redone" {
 test "a piece that doesn't fit stays in the box, and the page says why" {
   tab = open_tab("/")
   lay(tab, "RR")
-  expect tab.texts(css(".refusal p")) == ["Piece 9 would run into a mountain."]
+  expect tab.texts(css(".refusal p")) == ["The new right curve would run into a mountain."]
   expect spares(tab) == "×3 ×2 ×0 ×1"
   tab.click("Undo")
   expect tab.count(css(".refusal p")) == 0 and tab.is_disabled("Undo")

@@ -1,6 +1,6 @@
 // The track on the table, together with all that refers to it. Another track takes a new Bench, so
 // nothing can be left over from the one before.
-import ./pieces { Piece }
+import ./change { Change }
 import ./repair { Repair, are_the_best, mends, suggest }
 import ./track { Fault, Track }
 
@@ -14,7 +14,7 @@ pub fn Cursor.selected(self) -> Size? {
   }
 }
 
-pub data Refusal { pieces: List<Piece>, fault: Fault }
+pub data Refusal { change: Change, fault: Fault }
 
 pub type Bench {
   pub readonly track: Track,

@@ -1,12 +1,24 @@
-// Tells the player why a row of pieces can't be built, and what a repair would achieve.
+// Tells the player why a change can't be made, and what a repair would achieve.
+import ./change { Change }
 import ./laid { headroom }
 import ./track { Fault, Obstacle, Track }
 
-pub fn explain(fault: Fault) -> Text {
+pub fn explain(change: Change, fault: Fault) -> Text {
   match fault {
     :none_left(kind) => "There's no {kind.noun} left in the box."
-    :hits(at, obstacle) => "Piece {at + 1} would {mishap(obstacle)}."
-    :no_headroom(at, earlier) => "Piece {at + 1} would run into piece {earlier + 1}. A crossing needs {headroom} steps of headroom."
+    :hits(at, obstacle) => "{name_of(at, change)} would {mishap(obstacle)}."
+    :no_headroom(at, earlier) => {
+      (piece, other) = (name_of(at, change), name_of(earlier, change).lower_ascii())
+      "{piece} would run into {other}. A crossing needs {headroom} steps of headroom."
+    }
+  }
+}
+
+// A fault counts along the row that was refused, but the player sees the numbers of the real one.
+fn name_of(at: Size, change: Change) -> Text {
+  match change.source_of(at) {
+    :on_table(was) => "Piece {was + 1}"
+    :in_box(piece) => "The new {piece.noun}"
   }
 }
 

@@ -7,10 +7,15 @@ test "a circuit that isn't finished is told what it lacks" {
     == "That closes the circuit, but leaves 2 pieces in the box and misses Larch Halt."
 }
 
-expect explain(:no_headroom(10, 2))
+const new_start = Change.swap(:exchange(0, :short))
+
+expect explain(new_start, :no_headroom(10, 0))
+  == "Piece 11 would run into the new short straight. A crossing needs 2 steps of headroom."
+
+expect explain(new_start, :no_headroom(10, 2))
   == "Piece 11 would run into piece 3. A crossing needs 2 steps of headroom."
 
-expect Obstacle.all.map(obstacle => explain(:hits(4, obstacle))) == [
+expect Obstacle.all.map(obstacle => explain(new_start, :hits(4, obstacle))) == [
   "Piece 5 would dig into the ground.",
   "Piece 5 would hang off the table.",
   "Piece 5 would run into a mountain.",

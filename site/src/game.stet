@@ -2,10 +2,10 @@
 import storage
 import extra/undo
 import ./bench { Bench, Cursor, Refusal }
+import ./change { Change }
 import ./level { Level }
 import ./pieces { Piece }
-import ./progress { Progress }
-import ./swap { Swap, swapped }
+import ./progress { Progress, opening }
 import ./track { Track, build }
 
 live saved = storage.slot("mountain-railway", Progress {}, on.outside_change: follow_other_tab())
@@ -52,13 +52,17 @@ fn change_to(track: Track) {
   @saved.change(progress => progress.record(track))
 }
 
-// Every change to the track comes through here, and is one step to undo.
-pub fn rebuild(pieces: [Piece]) {
-  built = build(@railway.level, pieces) catch fault {
-    @current.refuse(Refusal { pieces, fault })
+pub fn attempt(change: Change) {
+  built = build(@railway.level, change.made_to(@railway.pieces)) catch fault {
+    @current.refuse(Refusal { change, fault })
     return
   }
 
+  put_down(built)
+}
+
+// This is one step to undo, if it changes anything.
+fn put_down(built: Track) {
   if built.pieces == @railway.pieces {
     @current = Bench(built)
   } else {
@@ -73,30 +77,34 @@ pub fn toggle_selection(at: Size) {
   move_cursor(if @selected == at { :at_end } else { :instead_of(at) })
 }
 
-// The row that laying this piece would make.
-pub fn row_with(piece: Piece) -> List<Piece> {
-  change: Swap = match @cursor {
-    :at_end => :insert(@railway.pieces.size, piece)
-    :instead_of(at) => :exchange(at, piece)
-    :before(at) => :insert(at, piece)
+fn laying(piece: Piece) -> Change {
+  match @cursor {
+    :at_end => :swap(:insert(@railway.pieces.size, piece))
+    :instead_of(at) => :swap(:exchange(at, piece))
+    :before(at) => :swap(:insert(at, piece))
   }
-
-  swapped(@railway.pieces, [change])
 }
+
+// The row that laying this piece would make.
+pub fn row_with(piece: Piece) -> List<Piece> { laying(piece).made_to(@railway.pieces) }
 
 pub fn can_supply(piece: Piece) -> Bool {
   @railway.level.stock.spare(piece.kind, row_with(piece)) >= 0
 }
 
-pub fn lay(piece: Piece) { rebuild(row_with(piece)) }
+pub fn lay(piece: Piece) { attempt(laying(piece)) }
 
 // Puts the selected piece back in the box, or else the last one.
 pub fn take_back() {
   if @railway.pieces.is_empty() { return }
-  rebuild(swapped(@railway.pieces, [:remove(@selected else (@railway.pieces.size - 1))]))
+  attempt(:swap(:remove(@selected else (@railway.pieces.size - 1))))
 }
 
-pub fn start_over() { rebuild(copy @railway.level.opening) }
+pub fn start_over() { put_down(opening(@railway.level)) }
+
+pub fn mend() {
+  if @shown_repair is some(repair) { put_down(copy repair.mended) }
+}
 
 pub fn undo_change() {
   var track = copy @railway

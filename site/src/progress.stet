@@ -75,6 +75,6 @@ pub fn Progress.track_for(self, level: Level) -> Track {
   panic("an empty track can't be built")
 }
 
-fn opening(level: Level) -> Track {
+pub fn opening(level: Level) -> Track {
   build(level, level.opening) catch _ { panic("a box's opening can't be built") }
 }

@@ -47,7 +47,7 @@ pub view Stage() {
       </label>
     </div>
     <div class="refusal" role="alert">
-      if game.refusal is some(refusal) { <p>{explain(refusal.fault)}</p> }
+      if game.refusal is some(refusal) { <p>{explain(refusal.change, refusal.fault)}</p> }
     </div>
   </section>
 }
@@ -63,7 +63,8 @@ view Plans() {
     <Ghosts row={game.row_with(piece)} railway={game.railway} tone={:planned} camera={@camera}/>
   }
   if game.refusal is some(refusal) {
-    <Ghosts row={refusal.pieces} railway={game.railway} tone={:refused} camera={@camera}/>
+    refused = refusal.change.made_to(game.railway.pieces)
+    <Ghosts row={refused} railway={game.railway} tone={:refused} camera={@camera}/>
   }
 }
 

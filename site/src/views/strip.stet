@@ -20,7 +20,7 @@ fn Link.name(self) -> Text { "Piece {@at + 1}, {@laid.piece.noun}" }
 fn reorder(move: sortable.Move<Int>) {
   var moved = copy @links
   move.apply(edit moved, link => link.id)
-  game.rebuild(moved.map(link => link.laid.piece))
+  game.attempt(:move(move.from.index, move.to.index))
   if game.refusal is none {
     @moved_ids.replace_range(0, min(moved.size, @moved_ids.size), moved.map(link => link.id))
   }

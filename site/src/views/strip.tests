@@ -50,7 +50,7 @@ test "a swap that's refused changes nothing" {
   tab = open_tab("/")
   tab.click("Piece 2, ramp up")
   lay(tab, "D")
-  expect tab.is_visible("Piece 2 would dig into the ground.") and line(tab) == "SULLSLL"
+  expect tab.is_visible("The new ramp down would dig into the ground.") and line(tab) == "SULLSLL"
 }
 
 test "undoing the picked piece lets go of it" {
@@ -74,13 +74,16 @@ test "a piece that's moved by the keys keeps the focus" {
   for key in ["space", "left", "space"] { tab.press(key) }
   expect line(tab) == "USLLSLL"
   expect tab.name_of(css(":focus")) == "Move Piece 1, ramp up"
+  for key in ["space", "right", "space"] { tab.press(key) }
+  expect line(tab) == "SULLSLL"
+  expect tab.name_of(css(":focus")) == "Move Piece 2, ramp up"
 }
 
 test "a move that doesn't fit is refused" {
   tab = open_tab("/")
   lay(tab, "D")
   tab.drag("Piece 8, ramp down", "Piece 1, straight")
-  expect tab.is_visible("Piece 1 would dig into the ground.") and line(tab) == "SULLSLLD"
+  expect tab.is_visible("Piece 8 would dig into the ground.") and line(tab) == "SULLSLLD"
 }
 
 test "moving one curve closes the second box, as its note says" {

@@ -40,9 +40,7 @@ view Suggestion(repair: Repair) {
     </ul>
     <p>{outcome(repair.mended)}</p>
     <div class="choices">
-      <button class="primary small" autofocus on.click={game.rebuild(repair.mended.pieces)}>
-        "Mend it"
-      </button>
+      <button class="primary small" autofocus on.click={game.mend()}>"Mend it"</button>
       if @count > 1 {
         <button class="small" on.click={game.show_next_repair()}>"Another"</button>
       }
