@@ -28,6 +28,12 @@ test "resting on a piece shows where it would go" {
   expect tab.count(css(".ghosts path")) == 0
 }
 
+test "tabbing to a piece shows where it would go" {
+  tab = open_plan()
+  tab.press_in("Right", "tab")
+  expect tab.is_focused("Straight") and tab.count(css(".ghosts-planned path")) == 1
+}
+
 test "a refused piece is outlined" {
   tab = open_plan()
   lay(tab, "RR")
