@@ -1,5 +1,7 @@
 import test_tabs { BrowserTab, css, open_tab, wait }
-import ../page_helpers { lay }
+import ../page_helpers { lay, open_saved }
+import ../pieces { Piece }
+import ./tray { label }
 
 with test_tabs
 
@@ -32,6 +34,52 @@ test "tabbing to a piece shows where it would go" {
   tab = open_plan()
   tab.press_in("Right", "tab")
   expect tab.is_focused("Straight") and tab.count(css(".ghosts-planned path")) == 1
+}
+
+fn planned(tab: BrowserTab) -> Text? {
+  outline = css(".ghosts-planned path")
+  if tab.count(outline) == 0 { none } else { tab.attribute(outline, "d") }
+}
+
+test "tabbing through the box, either way, shows just what a pointer would" {
+  tab = open_saved("summit", "SSU")
+  (from, key, pieces) =
+    each(("How to play", "tab", Piece.all.list()), ("Take back", "shift+tab", Piece.all.reversed()))
+  var by_pointer = List<Text>()
+  for piece in pieces {
+    tab.hover(label(piece))
+    by_pointer.push(planned(tab) else panic("the pointer got no outline"))
+  }
+
+  tab.hover(from)
+  tab.focus(from)
+  for outline in by_pointer {
+    tab.press(key)
+    expect planned(tab) == outline
+  }
+
+  tab.press(key)
+  expect planned(tab) is none
+}
+
+test "no outline is left behind by a finger, or by a button that ran out while it had the focus" {
+  tab = open_tab("/")
+  _ = tab.bounding_box("Up")  // This moves the test to Chromium, whose focus it's about.
+  tab.tap("Straight")
+  expect planned(tab) is none
+  for key in ["tab", "enter"] { tab.press(key) }
+  wait(1s)
+  expect tab.is_disabled("Up")
+  tab.press_in("Take back", "enter")
+  expect planned(tab) is none
+}
+
+test "the pointer keeps its outline when a click takes the focus from another piece" {
+  tab = open_saved("summit", "SS")
+  lay(tab, "L")
+  tab.hover("Straight")
+  lay(tab, "S")
+  expect planned(tab) is not none
 }
 
 test "a refused piece is outlined" {
