@@ -11,7 +11,8 @@ It's written in Stet, whose pages are experimental. It has been tried only in Ch
 
 ## Playing
 
-- Press a piece in the box to lay it at the loose end. Resting on one shows where it would go.
+- Press a piece in the box to lay it at the loose end. Resting on one, or tabbing to it, shows where
+  it would go.
 - Pick a laid piece, on the table or in the strip, to swap it, take it out or put another before it.
   Drag it along the strip to move it.
 - The gauges show the gap back to the flag in position, heading and height.

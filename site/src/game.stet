@@ -24,10 +24,14 @@ pub live shown_repair = @current.shown_repair()
 
 pub var shows_lid = false
 
-// The piece in the box that the pointer is resting on.
+// The piece in the box that the pointer is resting on, or that Tab has come to.
 pub var considered: Piece? = none
 
-pub fn consider(piece: Piece?) { @considered = piece }
+pub fn consider(piece: Piece) { @considered = piece }
+
+pub fn stop_considering(piece: Piece) {
+  if @considered == piece { @considered = none }
+}
 
 pub fn open_box(level: Level) {
   if level.id == @railway.level.id { return }

@@ -51,13 +51,16 @@ view Compartment(kind: Kind) {
   <div class="compartment holds-{kind.name}" class.used-up={@spare == 0}>
     <h3>"{heading(kind)} " <span class="spare">"×{@spare}"</span></h3>
     for piece in Piece.all.filter(it => it.kind == kind) {
+      // The outline follows Tab and not the focus, which a tap would leave on the button.
       <button
         class="plain piece"
         aria-label={label(piece)}
         disabled={not game.can_supply(piece)}
         on.click={game.lay(piece)}
         on.pointerenter={if not event.touch { game.consider(piece) }}
-        on.pointerleave={game.consider(none)}
+        on.pointerleave={game.stop_considering(piece)}
+        on.keyup={if event.key == "Tab" { game.consider(piece) }}
+        on.blur={game.stop_considering(piece)}
       >
         <PieceIcon piece={piece}/>
         <span>{label(piece)}</span>
