@@ -1,5 +1,5 @@
 import test_tabs { css, open_tab, wait }
-import ./page_helpers { lay, spares }
+import ./page_helpers { lay, open_saved, spares }
 
 with test_tabs
 
@@ -59,4 +59,17 @@ test "the table stays in the middle when the window changes shape" {
     expect (scene.x + scene.width / 2.0).is_near(stage.x + stage.width / 2.0, 1.0)
     expect (scene.y + scene.height / 2.0).is_near(stage.y + stage.height / 2.0, 1.0)
   }
+}
+
+test "a long line doesn't push its buttons under Undo and Redo" {
+  tab = open_saved("summit", "SSULLsLLLULUsLLLLLRULLLDSSRDLLLLLDD")
+  tab.resize(1100, 760)
+  tab.click("Piece 3, ramp up")
+  expect not tab.bounding_box("Redo").overlaps(tab.bounding_box("instead of 3"))
+}
+
+test "the slider and the switch leave room for the zoom buttons on a small phone" {
+  tab = open_tab("/")
+  tab.resize(320, 640)
+  expect not tab.bounding_box(css(".viewpoint")).overlaps(tab.bounding_box("Zoom in"))
 }
