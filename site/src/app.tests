@@ -73,3 +73,20 @@ test "the slider and the switch leave room for the zoom buttons on a small phone
   tab.resize(320, 640)
   expect not tab.bounding_box(css(".viewpoint")).overlaps(tab.bounding_box("Zoom in"))
 }
+
+test "no two controls overlap in any window, even with the longest line" {
+  set_time_limit(120s)
+  tab = open_saved("summit", "SSULLsLLLULUsLLLLLRULLLDSSRDLLLLLDD")
+  tab.click("Piece 35, ramp down")
+
+  // The report scrolls, so it counts as one control.
+  controls = css("button:not(.report *), .viewpoint, .caption p, .report")
+  for width in [320, 340, 360, 390, 641, 844, 1024, 1025, 1180, 1280, 1920] {
+    for height in [390, 650, 753, 820, 1080] {
+      tab.resize(width, height)
+      boxes = tab.bounding_boxes(controls)
+      covered = boxes.filter(box => boxes.count(other => box.overlaps(other)) > 1)
+      expect boxes.size > 70 and (width, height, covered.size) == (width, height, 0)
+    }
+  }
+}
