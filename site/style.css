@@ -17,10 +17,9 @@ h1, h2, h3, p { margin: 0; }
 
 .page {
   display: grid;
-  grid-template: auto minmax(0, 1fr) / minmax(0, 1fr);
+  grid-template: auto 1fr / minmax(0, 1fr);
   gap: 0.75rem;
-  height: 100dvh;
-  min-height: 40.5rem;
+  min-height: 100dvh;
   padding: 0.75rem 1rem 1rem;
 }
 
@@ -41,7 +40,7 @@ main {
   display: grid;
   grid-template:
     "brief stage report" auto
-    "tray stage report" minmax(0, 1fr)
+    "tray stage report" 1fr
     "strip strip strip" auto / 14.5rem minmax(0, 1fr) 18rem;
   gap: 0.6rem 1rem;
 }
@@ -52,7 +51,7 @@ main {
 
 /* On a narrow screen, the box goes just under the table, so that both are in view. */
 @media (max-width: 64rem) {
-  .page { height: auto; max-width: 46rem; margin-inline: auto; padding: 0.6rem; }
+  .page { min-height: 0; max-width: 46rem; margin-inline: auto; padding: 0.6rem; }
   h1 { font-size: 1.3rem; }
   main { grid-template: "brief" "stage" "tray" "strip" "report" / minmax(0, 1fr); }
   .brief h2 { font-size: 1.15rem; }

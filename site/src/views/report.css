@@ -6,6 +6,11 @@
   overflow-y: auto;
 }
 
+/* Beside the table, a long report scrolls, and doesn't make the page taller. */
+@media (width > 64rem) {
+  .report { contain: size; }
+}
+
 h3 { font-size: 1.1rem; }
 p { font-size: 0.875rem; color: #5f5443; }
 

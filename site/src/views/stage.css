@@ -17,7 +17,9 @@
   left: 0.6rem;
   bottom: 0.6rem;
   display: flex;
+  flex-wrap: wrap;
   gap: 0.9rem;
+  max-width: calc(100% - 7.7rem);  /* The rest is for the zoom buttons. */
   padding: 0.3rem 0.75rem;
   border-radius: 2rem;
   background: #fffd;
@@ -55,7 +57,7 @@
 
 @media (max-width: 40rem) {
   .stage { --sign-size: 30px; }
-  .viewpoint { gap: 0.5rem; padding-inline: 0.5rem; }
+  .viewpoint { gap: 0 0.5rem; padding-inline: 0.5rem; border-radius: 1.05rem; }
   .viewpoint label { gap: 0.3rem; font-size: 0.7rem; }
   .viewpoint [type="range"] { width: 4.2rem; }
 }
