@@ -70,7 +70,7 @@ millimeter. The proofs take those points as given.
   Putting that reason into words, with the right pieces' numbers, is only tested.
 - A station is passed just when a level piece at its height comes within 17 cm.
 - A track is finished just when it's closed, uses every piece and passes every station. Only a
-  finished track gets a train's route.
+  finished track gets a train's route, and that's made of its own pieces.
 
 **Repairs.**
 

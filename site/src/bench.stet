@@ -56,7 +56,11 @@ pub fn Bench.move_cursor(edit self, to: Cursor) {
 
 pub fn Bench.refuse(edit self, refusal: Refusal) { @refusal = refusal }
 
-pub fn Bench.find_repairs(edit self) { self = Bench { track: @track, repairs: suggest(@track) } }
+pub fn Bench.find_repairs(edit self) {
+  claim @repairs is some(found) and found.size <= 3
+
+  self = Bench { track: @track, repairs: suggest(@track) }
+}
 
 pub fn Bench.show_next_repair(edit self) {
   count = @repairs?.size else 0

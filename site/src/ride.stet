@@ -22,11 +22,11 @@ pub type Route { laid: List<Laid>, lap: F64, stops: List<Stop> }
 pub fn Route.of(track: Track) -> Route? {
   claim (result is not none) == track.is_finished()
 
-  // No train runs toward a gap.
-  claim if result is not none { track.is_closed() }
+  // No train runs toward a gap, or anywhere but on the track that was laid.
+  claim if result is some(route) { track.is_closed() and route.laid == track.laid }
 
   if not track.is_finished() { return none }
-  stops = track.level.stations.filter_map(station => stop_for(station, track.laid))
+  stops = track.level.stations.map(station => stop_for(station, track.laid))
   Route {
     laid: track.laid,
     lap: track.pieces.sum(length),
@@ -35,7 +35,7 @@ pub fn Route.of(track: Track) -> Route? {
 }
 
 // The train stops where it comes nearest to the station, on a piece that serves it.
-fn stop_for(station: Station, line: [Laid]) -> Stop? {
+fn stop_for(station: Station, line: [Laid]) -> Stop {
   var places = List<(F64, F64)>(), before = 0.0
   for laid in line {
     for tenths in 0..=10 {
@@ -47,7 +47,7 @@ fn stop_for(station: Station, line: [Laid]) -> Stop? {
     before += length(laid.piece)
   }
 
-  (_, distance) = try places.min()
+  (_, distance) = places.min() else panic("a finished track misses a station")
 
   // A stop at the flag comes at the end of the lap, or the train would roll past and jump back.
   Stop { name: station.name, distance: if distance == 0.0 { before } else { distance } }

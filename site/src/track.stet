@@ -204,6 +204,11 @@ pub fn Track.serves(self, station: Station) -> Bool {
 }
 
 pub fn Track.missed_stations(self) -> List<Station> {
+  claim every station: Station {
+    result.has(station)
+      == (@level.stations.has(station) and every it in @laid { not passes(it, station) })
+  }
+
   @level.stations.filter(station => not @serves(station))
 }
 
