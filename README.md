@@ -9,6 +9,15 @@ climbs round it.
 
 It's written in Stet, whose pages are experimental. It has been tried only in Chromium.
 
+## Questions for the owner
+
+- **May a near miss touch the start at all?** Rule 2 lets it run 1 cm past the flag with no headroom,
+  because the second box opens that way. Allowing none would need a new second box.
+- **Should Start over ask first?** It can be undone, but Undo is forgotten on a reload, on opening
+  another box, and when another tab changes the track. Then the old track is gone.
+- **Should the keys work while a piece is lifted in the strip?** They do, and the strip holds a place
+  in the line. So if a key takes out an earlier piece, the lifted one is exchanged for its neighbor.
+
 ## Playing
 
 - Press a piece in the box to lay it at the loose end. Resting on one, or tabbing to it, shows where
@@ -85,8 +94,8 @@ millimeter. The proofs take those points as given.
 **Saving.** The proofs stop short of the browser's storage, and of spelling a track in letters.
 
 - Saving one box's track changes no other's. A box gets its tick just by being finished, and keeps it.
-- A saved track that keeps the rules is loaded as it is. Any other is cut back to the longest
-  beginning that keeps them.
+- A saved track that keeps the rules is loaded as it is. One that breaks them is cut back to the
+  longest beginning that doesn't.
 
 That a picked piece is on the table is checked on every pick, and it's proved to stay so.
 
@@ -97,10 +106,11 @@ That a picked piece is on the table is checked on every pick, and it's proved to
 - Which count in the box each piece is taken from.
 - That three repairs are offered when three tie, and that they differ. In all seven boxes, the search
   and its choices are also compared with trying every three changes.
-- That only a change to a track replaces the one that's saved.
+- That only a change to a track replaces the one that's saved, and that a box whose saved letters
+  can't be read opens as new.
 - The words for repairs, refusals and the gap, and that a track reads back from its letters.
 - That every box can be finished, and that the train fits under a bridge and calls at each station.
-- The page itself: its controls, figures, outlines, saving and phone layout. Undo, changing boxes and
+- The page itself: its controls, figures, outlines, saving and layout. Undo, changing boxes and
   play in two tabs are compared with a model. The scenery has mostly been checked by eye, and nobody
   has listened to the whistle.
 
