@@ -9,15 +9,6 @@ climbs round it.
 
 It's written in Stet, whose pages are experimental. It has been tried only in Chromium.
 
-## Questions for the owner
-
-- **May a near miss touch the start at all?** Rule 2 lets it run 1 cm past the flag with no headroom,
-  because the second box opens that way. Allowing none would need a new second box.
-- **Should Start over ask first?** It can be undone, but Undo is forgotten on a reload, on opening
-  another box, and when another tab changes the track. Then the old track is gone.
-- **Should the keys work while a piece is lifted in the strip?** They do, and the strip holds a place
-  in the line. So if a key takes out an earlier piece, the lifted one is exchanged for its neighbor.
-
 ## Playing
 
 - Press a piece in the box to lay it at the loose end. Resting on one, or tabbing to it, shows where
@@ -38,8 +29,8 @@ radius is 20 cm. A ramp climbs one step. Curves and ramps can be laid either way
 2. **A crossing needs two steps of headroom,** from the lower piece's higher end to the upper
    piece's lower end. Pieces count as crossing when their middles come within about 7 cm. Pieces
    that follow each other are let off. So are the first and the last, if the last ends within 7 cm
-   of the flag and within 45° of the start's heading, and runs at most 1 cm past the flag. Otherwise
-   a near miss couldn't be laid.
+   of the flag and within 45° of the start's heading, and runs at most 1 cm past the flag. So a near
+   miss may touch the start. That gap is the puzzle's point, and no train runs on it.
 3. **Only pieces from the box are used,** by the player and by a repair.
 4. **A station is passed** by a level piece at its own height, within 17 cm of its middle.
 5. **Track stays on the table** and above ground, out of peaks and stations, and at least a step
@@ -51,6 +42,27 @@ they have on the table.
 A swap adds, exchanges, flips or removes one piece, so moving a piece takes two. The page offers up
 to three repairs. They're the ones that leave the fewest pieces and stations over, and of those, the
 ones with the fewest swaps.
+
+**A repair's lines, taken together, describe exactly the track that Mend it lays.** Their numbers are
+those on the table now, and a repair with several lines says so. Taking out a piece and adding the
+same one, the same way round, is one line, a move. It stands where the first of the two would, and
+of two possible partners it takes the one nearer the start.
+
+**A move in the strip moves the piece that was lifted, or nothing.** While a piece is lifted, by keys
+or by dragging, the keys that lay, take back, undo or redo do nothing. If the track changes in any
+other way, as by a button, another box or another tab, the lift is called off.
+
+**Start over never takes away a track that the player hasn't agreed to lose.** It asks first. "Keep
+my track" has the focus, Escape does the same, and neither changes anything. The game's keys do
+nothing while the question is open, and it closes unanswered if another tab changes this box's track.
+Starting over is one step to undo.
+
+**The gap's figure and the words "up" and "down" keep clear** of each other, of piece numbers and of
+stations' names, and none is dropped. That's promised for each box's opening track and opening view,
+at 1280 by 800 and 390 by 800, plain or with the lid or a repair showing.
+
+**The lid's outline has the colors of the track's heights,** and its higher pieces are drawn over its
+lower ones.
 
 ## What's proved
 
