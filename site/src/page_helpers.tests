@@ -4,14 +4,23 @@ import ./pieces { Piece, row, spell }
 import ./progress { Progress }
 import ./views/tray { label }
 
-// Opens the page as if it had been left with this track in this box.
-pub fn open_saved(box: Str, letters: Str) -> BrowserTab {
+fn saved_text(box: Str, letters: Str) -> Text {
   var progress = Progress { open_box: box }
   progress.tracks[box] = letters
+  json.encode(progress)
+}
+
+// Opens the page as if it had been left with this track in this box.
+pub fn open_saved(box: Str, letters: Str) -> BrowserTab {
   tab = open_blank_tab()
-  tab.store(:local, "mountain-railway", json.encode(progress))
+  tab.store(:local, "mountain-railway", saved_text(box, letters))
   tab.visit("/")
   tab
+}
+
+// Saves a track as another tab would, in the moment before this one hears of it.
+pub fn save_unheard(tab: BrowserTab, box: Str, letters: Str) {
+  tab.store(:local, "mountain-railway", saved_text(box, letters), is_heard: false)
 }
 
 pub fn saved_line(tab: BrowserTab, box: Str) -> Text? {

@@ -1,6 +1,6 @@
 // What happens to a piece that's lifted in the strip, while other things go on.
-import test_tabs { css, open_tab, wait }
-import ../page_helpers { line, saved_line }
+import test_tabs { BrowserTab, css, open_tab, wait }
+import ../page_helpers { lay, line, save_unheard, saved_line }
 
 with test_tabs
 
@@ -24,4 +24,136 @@ test "a lift is called off when another tab takes out a piece" {
   expect tab.count(css(".lifted")) == 0
   tab.press("space")
   expect line(tab) == "ULLSLL" and saved_line(tab, "first-climb") == "ULLSLL"
+}
+
+type Grip = space | click | mouse | finger
+
+const straight = "Piece 5, straight"
+const handle = "Move Piece 5, straight"
+
+// Opens SULLSLLS, with a step to undo and one to redo.
+fn open_with_history() -> BrowserTab {
+  tab = open_tab("/")
+  tab.resize(1280, 800)
+  for key in ["s", "d", "ctrl+z"] { tab.press(key) }
+  tab
+}
+
+// Holds piece 5 where dropping it would make it piece 6.
+fn lift(tab: BrowserTab, grip: Grip) {
+  match grip {
+    :space | :click => {
+      if grip == :space { tab.press_in(handle, "space") } else { tab.click(handle) }
+      tab.press("right")
+    }
+    :mouse => {
+      tab.point_at(straight, 15.0, 15.0)
+      tab.pointer_down()
+      tab.point_at("Piece 6, left curve", 25.0, 15.0)
+    }
+    :finger => {
+      tab.finger_down(straight, 15.0, 15.0)
+      wait(1s)
+      tab.finger_move("Piece 6, left curve", 25.0, 15.0)
+    }
+  }
+
+  wait(100ms)
+  expect tab.count(css(".lifted")) == 1
+}
+
+fn drop(tab: BrowserTab, grip: Grip) {
+  match grip {
+    :space | :click => tab.press("space")
+    :mouse => tab.pointer_up()
+    :finger => tab.finger_up()
+  }
+}
+
+test "however a piece is lifted, no key changes the track until it's dropped" {
+  set_time_limit(120s)
+  (tab, grip) = (open_with_history(), Grip.all[each(0..Grip.all.size)])
+  lift(tab, grip)
+  for key in ["l", "r", "s", "h", "u", "d", "backspace", "ctrl+z", "ctrl+shift+z", "p"] {
+    tab.press(key)
+    expect saved_line(tab, "first-climb") == "SULLSLLS" and tab.count(css(".refusal p")) == 0
+  }
+
+  expect tab.count(css(".ghosts-lid")) == 1
+  drop(tab, grip)
+  expect line(tab) == "SULLLSLS"
+  tab.press("ctrl+z")
+  expect line(tab) == "SULLSLLS"
+}
+
+test "however a piece is lifted, any other change to the track calls that off" {
+  set_time_limit(120s)
+  (tab, grip) = (open_with_history(), Grip.all[each(0..Grip.all.size)])
+  (button, expected): (Str?, Str) = each(
+    (some("Take back"), "SULLSLL"),
+    (some("Redo"), "SULLSLLSD"),
+    (some("Box 2: The Last Gap"), "SLLLUUSDDLLLLLRRLRLL"),
+    (none, "SULLSLLSD"),
+  )
+  lift(tab, grip)
+  if button is some(target) { tab.press_in(target, "enter") } else { lay(open_tab("/"), "D") }
+  wait(100ms)
+  expect tab.count(css(".lifted")) == 0
+  drop(tab, grip)
+  expect line(tab) == expected
+  tab.press("backspace")
+  expect line(tab) == expected[..expected.size - 1]
+}
+
+test "a lift doesn't carry over to another box that has the same pieces" {
+  tab = open_tab("/")
+  tab.click("Box 3: Round the Lake")
+  tab.point_at("Piece 1, straight", 2.0, 15.0)
+  tab.pointer_down()
+  tab.point_at("Piece 1, straight", 25.0, 15.0)
+  expect tab.count(css(".lifted")) == 1
+  tab.press_in("Box 5: Short Measure", "enter")
+  expect tab.count(css(".lifted")) == 0
+}
+
+test "a press that hasn't become a drag yet doesn't lift the piece's neighbor" {
+  tab = open_with_history()
+  tab.click("Piece 1, straight")
+  tab.point_at(straight, 15.0, 15.0)
+  tab.pointer_down()
+  tab.press("backspace")
+  tab.point_at("Piece 7, straight", 25.0, 15.0)
+  wait(100ms)
+  expect tab.count(css(".lifted")) == 0
+  tab.pointer_up()
+  expect line(tab) == "ULLSLLS"
+}
+
+test "a drop moves nothing if the track has changed in a tab that this one hasn't heard from" {
+  tab = open_with_history()
+  lift(tab, :space)
+  save_unheard(tab, "first-climb", "ULLSLLS")
+  drop(tab, :space)
+  expect line(tab) == "ULLSLLS" and saved_line(tab, "first-climb") == "ULLSLLS"
+}
+
+test "after a lift is canceled or called off, the keys and the next lift work" {
+  tab = open_with_history()
+  lift(tab, :space)
+  if each(true, false) {
+    for key in ["escape", "backspace"] { tab.press(key) }
+  } else {
+    open_tab("/").click("Take back")
+    wait(100ms)
+  }
+
+  lift(tab, :space)
+  drop(tab, :space)
+  expect line(tab) == "SULLLSL" and tab.is_focused("Move Piece 6, straight")
+}
+
+test "with nothing lifted, the focus stays on its piece when the track changes" {
+  tab = open_tab("/")
+  tab.press_in(straight, "s")
+  expect line(tab) == "SULLSLLS" and tab.is_focused(straight)
 }
