@@ -121,6 +121,7 @@ That a picked piece is on the table is checked on every pick, and it's proved to
 - That only a change to a track replaces the one that's saved, and that a box whose saved letters
   can't be read opens as new.
 - The words for repairs, refusals and the gap, and that a track reads back from its letters.
+- That a move in the strip moves the lifted piece or nothing, with the keys, a mouse and a finger.
 - That every box can be finished, and that the train fits under a bridge and calls at each station.
 - The page itself: its controls, figures, outlines, saving and layout. Undo, changing boxes and
   play in two tabs are compared with a model. The scenery has mostly been checked by eye, and nobody

@@ -9,7 +9,7 @@ import ./views/strip { Strip }
 import ./views/tray { Tray }
 
 view Page() {
-  <div class="page light" on.keydown={keys.press(event)}>
+  <div class="page light" on.keydown={keys.press(event, strip.is_lifting)}>
     <header class="masthead">
       <h1>"Close the Mountain Railway"</h1>
       <Shelf/>

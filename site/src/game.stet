@@ -45,6 +45,14 @@ fn follow_other_tab() {
   if theirs.pieces != @railway.pieces { load(theirs) }
 }
 
+// News from another tab can come late. This looks for it now, and says if it changed the track.
+pub fn catch_up() -> Bool {
+  shown = copy @railway.pieces
+  @saved.read_again()
+  follow_other_tab()
+  @railway.pieces != shown
+}
+
 fn load(track: Track) {
   @current = Bench(track)
   @history.clear()

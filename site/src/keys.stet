@@ -22,8 +22,9 @@ pub const commands: List<Command<Action>> = [
 
 var listener = shortcuts.Listener()
 
-pub fn press(event: KeyEvent) {
+pub fn press(event: KeyEvent, is_lifting: Bool) {
   command = @listener.press(event, commands) else return
+  if is_lifting and command is :lay(_) | :take_back | :undo | :redo { return }
   match command {
     :lay(piece) => game.lay(piece)
     :take_back => game.take_back()

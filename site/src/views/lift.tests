@@ -98,10 +98,9 @@ test "however a piece is lifted, any other change to the track calls that off" {
   lift(tab, grip)
   if button is some(target) { tab.press_in(target, "enter") } else { lay(open_tab("/"), "D") }
   wait(100ms)
-  expect tab.count(css(".lifted")) == 0
-  drop(tab, grip)
-  expect line(tab) == expected
+  expect tab.count(css(".lifted")) == 0 and line(tab) == expected
   tab.press("backspace")
+  drop(tab, grip)
   expect line(tab) == expected[..expected.size - 1]
 }
 
@@ -156,4 +155,13 @@ test "with nothing lifted, the focus stays on its piece when the track changes" 
   tab = open_tab("/")
   tab.press_in(straight, "s")
   expect line(tab) == "SULLSLLS" and tab.is_focused(straight)
+}
+
+test "a piece can be moved when nothing can be saved" {
+  tab = open_with_history()
+  tab.set_storage_full(true)
+  tab.press("d")
+  lift(tab, :space)
+  drop(tab, :space)
+  expect line(tab) == "SULLLSLSD"
 }

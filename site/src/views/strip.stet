@@ -1,25 +1,47 @@
 // The track as a row of pieces, to pick from or to put in another order.
-import extra/sortable { Sortable }
+import extra/sortable
 import ../game
 import ../laid { Laid }
 import ../scene/solid { height_color }
 import ./piece_icon { PieceIcon }
 
-data Link { id: Int, at: Size, laid: Laid }
+data Link { round: Int, id: Int, at: Size, laid: Laid }
 
 // Pieces have no identity of their own, but a row needs one to keep the focus when it's moved. A
 // row's id starts as its position, and this list has the first few in their order since.
 var moved_ids: List<Int> = []
 
+// In a new round, every row counts as a new one, so the board lets go of the one that it held.
+var round = 0
+
 live links = List.filled_by(game.railway.laid.size, at => {
-  Link { id: @moved_ids.get(at) else at, at, laid: game.railway.laid[at] }
+  Link { round: @round, id: @moved_ids.get(at) else at, at, laid: game.railway.laid[at] }
 })
 
+live board = sortable.board(
+  [@links],
+  link => link.identity(),
+  link => link.name(),
+  flow: :across,
+  on.move: reorder(value),
+)
+
+pub live is_lifting = @board.holding is not none
+
+// On another track, the row that's held would be another piece. So would one that's only pressed.
+task call_off_lift {
+  restart on game.railway
+
+  if @is_lifting or @board.is_pressed { @round += 1 }
+}
+
+fn Link.identity(self) -> (Int, Int) { (@round, @id) }
 fn Link.name(self) -> Text { "Piece {@at + 1}, {@laid.piece.noun}" }
 
-fn reorder(move: sortable.Move<Int>) {
+fn reorder(move: sortable.Move<(Int, Int)>) {
+  if game.catch_up() { return }
   var moved = copy @links
-  move.apply(edit moved, link => link.id)
+  move.apply(edit moved, link => link.identity())
   game.attempt(:move(move.from.index, move.to.index))
   if game.refusal is none {
     @moved_ids.replace_range(0, min(moved.size, @moved_ids.size), moved.map(link => link.id))
@@ -35,16 +57,9 @@ pub view Strip() {
         <p>"Your line, from the flag. Pick a piece to swap it, or drag it to a new place."</p>
       }
     </div>
-    <Sortable
-      items={@links}
-      id={link => link.id}
-      name={link => link.name()}
-      label="Pieces"
-      flow={:across}
-      on.move={reorder(value)}
-    >
+    <sortable.Column board={@board} index={0} label="Pieces">
       view row(link) { <LinkButton link={link}/> }
-    </Sortable>
+    </sortable.Column>
   </section>
 }
 
