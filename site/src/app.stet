@@ -1,3 +1,4 @@
+import widgets/dialog
 import widgets/tooltips
 import ./game
 import ./keys
@@ -7,6 +8,11 @@ import ./views/shelf { Shelf }
 import ./views/stage { Stage }
 import ./views/strip { Strip }
 import ./views/tray { Tray }
+
+// A box starts over only if the player has agreed, and no other tab has changed its track.
+claim before game.start_over() {
+  dialog.confirm returned true and game.catch_up returned false
+}
 
 view Page() {
   <div class="page light" on.keydown={keys.press(event, strip.is_lifting)}>
