@@ -109,6 +109,10 @@ millimeter. The proofs take those points as given.
 - A saved track that keeps the rules is loaded as it is. One that breaks them is cut back to the
   longest beginning that doesn't.
 
+**Starting over.** Nothing on the page calls `start_over` unless the player has just said yes to a
+question, and a look for another tab's change has found none. That look, the question's words and
+its closing when the track changes are only tested.
+
 That a picked piece is on the table is checked on every pick, and it's proved to stay so.
 
 ## What's only tested

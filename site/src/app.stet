@@ -31,6 +31,7 @@ view Page() {
       <Strip/>
       <Report/>
     </main>
+    <dialog.ConfirmDialog/>
     <tooltips.Tooltips/>
   </div>
 }

@@ -1,5 +1,5 @@
 import test_tabs { css, open_tab, wait }
-import ./page_helpers { lay, open_saved, spares }
+import ./page_helpers { lay, open_saved, spares, start_over }
 
 with test_tabs
 
@@ -17,7 +17,7 @@ test "pieces come out of the box and go back into it" {
 test "starting over can be undone and redone" {
   tab = open_tab("/")
   lay(tab, "SD")
-  tab.click("Start over")
+  start_over(tab)
   expect spares(tab) == "×4 ×2 ×0 ×1"
   tab.click("Undo")
   expect spares(tab) == "×4 ×1 ×0 ×0"

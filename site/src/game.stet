@@ -1,6 +1,7 @@
 // The game in progress: the open box, its track, and the ways to change them.
 import storage
 import extra/undo
+import widgets/dialog
 import ./bench { Bench, Cursor, Refusal }
 import ./change { Change }
 import ./level { Level }
@@ -110,6 +111,25 @@ pub fn lay(piece: Piece) { attempt(laying(piece)) }
 pub fn take_back() {
   if @railway.pieces.is_empty() { return }
   attempt(:swap(:remove(@selected else (@railway.pieces.size - 1))))
+}
+
+pub action ask_to_start_over() {
+  skip if running
+
+  agrees = await dialog.confirm(
+    "Start this box over?",
+    accept: "Start over",
+    decline: "Keep my track",
+    is_destructive: true,
+  )
+  if agrees and not catch_up() { start_over() }
+}
+
+// The question is about the track that was on the table when it was asked.
+task withdraw_question {
+  restart on @railway
+
+  ask_to_start_over.stop()
 }
 
 pub fn start_over() { put_down(opening(@railway.level)) }

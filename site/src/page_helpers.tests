@@ -32,6 +32,12 @@ pub fn lay(tab: BrowserTab, letters: Str) {
   for piece in row(letters) { tab.click(label(piece)) }
 }
 
+// Presses Start over, and agrees to it.
+pub fn start_over(tab: BrowserTab) {
+  tab.click("Start over")
+  tab.click(css("dialog button", text: "Start over"))
+}
+
 // The counts of curves, straights, short straights and ramps that the box shows.
 pub fn spares(tab: BrowserTab) -> Text { tab.texts(css(".spare")).join(" ") }
 

@@ -1,5 +1,5 @@
 import test_tabs { css, open_tab, wait }
-import ../page_helpers { lay, line, open_saved, saved_line }
+import ../page_helpers { lay, line, open_saved, saved_line, start_over }
 
 with test_tabs
 
@@ -20,7 +20,7 @@ test "a finished box keeps its tick when it's taken apart" {
   lay(tab, "SDLLSL")
   expect tab.count(css(".shelf .done")) == 0
   lay(tab, "L")
-  tab.click("Start over")
+  start_over(tab)
   tab.reload()
   expect tab.texts(css(".shelf .done")) == ["1"]
 }

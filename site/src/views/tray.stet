@@ -31,7 +31,7 @@ pub view Tray() {
       </button>
       <button
         disabled={game.railway.pieces == game.railway.level.opening}
-        on.click={game.start_over()}
+        on.click={game.ask_to_start_over()}
       >
         <Icon name={icons.package_open}/>"Start over"
       </button>

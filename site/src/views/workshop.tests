@@ -1,5 +1,5 @@
 import test_tabs { BrowserTab, css, open_tab, wait }
-import ../page_helpers { lay, line, spares }
+import ../page_helpers { lay, line, spares, start_over }
 
 with test_tabs
 
@@ -56,7 +56,7 @@ fn change_track(tab: BrowserTab, upset: Upset) {
   match upset {
     :lay => lay(tab, "L")
     :take_back => tab.click("Take back")
-    :start_over => tab.click("Start over")
+    :start_over => start_over(tab)
     :undo => tab.click("Undo")
     :redo => tab.click("Redo")
     :other_box => tab.click("Box 2: The Last Gap")
