@@ -1,5 +1,5 @@
 import test_tabs { BrowserTab, css, open_tab, wait }
-import ../page_helpers { lay, line, spares, start_over }
+import ../page_helpers { lay, line, open_saved, spares, start_over }
 
 with test_tabs
 
@@ -130,4 +130,30 @@ test "a circuit that can't be bettered isn't said to have a gap" {
   tab.click("Find a repair")
   expect tab.texts(css(".no-repair"))
     == ["No swap of up to three pieces gets this circuit nearer to finished."]
+}
+
+test "a repair that moves a piece says so in one line" {
+  tab = open_tab("/")
+  for target in ["Box 2: The Last Gap", "Find a repair"] { tab.click(target) }
+  expect tab.texts(css(".suggestion :is(li, p)"))
+    == ["Move piece 17, a left curve, to before piece 7", "That finishes the railway."]
+  tab.click("Mend it")
+  expect line(tab) == "SLLLUULSDDLLLLLRRRLL"
+}
+
+test "a repair can move a piece to the end" {
+  tab = open_saved("round-the-lake", "SULLLLRRLLULDLDSLL")
+  tab.click("Find a repair")
+  expect tab.texts(css(".suggestion li")) == ["Move piece 13, a ramp down, to the end"]
+}
+
+test "a repair with several lines says that they're made together" {
+  tab = open_saved("first-climb", "SULLSLLSDLLLS")
+  tab.click("Find a repair")
+  expect tab.texts(css(".suggestion :is(li, p)")) == [
+    "Add a straight before piece 12",
+    "Swap piece 13 for a left curve",
+    "These are made together. The numbers are those on the table now.",
+    "That finishes the railway.",
+  ]
 }
