@@ -108,6 +108,11 @@ pub spec fn is_sorted(swaps: [Swap]) -> Bool {
   }
 }
 
+// The lines of a repair.
+pub fn instructions(swaps: [Swap], pieces: [Piece]) -> List<Text> {
+  swaps.map(swap => swap.instruction(pieces))
+}
+
 // Says what to do to `pieces`, which a player counts from 1.
 pub fn Swap.instruction(self, pieces: [Piece]) -> Text {
   match self {

@@ -3,6 +3,7 @@ import icons { Icon }
 import ../explain { outcome }
 import ../game
 import ../repair { Repair }
+import ../swap { instructions }
 
 pub view Workshop() {
   <div class="workshop">
@@ -30,13 +31,14 @@ fn nothing_found() -> Str {
 
 view Suggestion(repair: Repair) {
   live count = game.repairs?.size else 0
+  live lines = instructions(repair.swaps, game.railway.pieces)
 
   <div class="suggestion">
     <h4>
       if @count == 1 { "A repair" } else { "Repair {game.repair_index + 1} of {@count}" }
     </h4>
     <ul>
-      for i, swap in repair.swaps key i { <li>{swap.instruction(game.railway.pieces)}</li> }
+      for i, line in @lines key i { <li>{line}</li> }
     </ul>
     <p>{outcome(repair.mended)}</p>
     <div class="choices">
