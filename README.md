@@ -9,6 +9,12 @@ climbs round it.
 
 It's written in Stet, whose pages are experimental. It has been tried only in Chromium.
 
+## Question for the owner
+
+- **Is "just before the moved piece" the right wording?** In box 1, the second repair of SULLLSLLSLSLL
+  puts a ramp and then a moved curve before piece 10. The move's line has to stand first, which would
+  read as the curve and then the ramp. So in such a case, the added piece's line ends with those words.
+
 ## Playing
 
 - Press a piece in the box to lay it at the loose end. Resting on one, or tabbing to it, shows where
@@ -46,7 +52,8 @@ ones with the fewest swaps.
 **A repair's lines, taken together, describe exactly the track that Mend it lays.** Their numbers are
 those on the table now, and a repair with several lines says so. Taking out a piece and adding the
 same one, the same way round, is one line, a move. It stands where the first of the two would, and
-of two possible partners it takes the one nearer the start.
+of two possible partners it takes the one nearer the start. Pieces that go to one place do so in the
+order of their lines, unless an added one's line ends "just before the moved piece".
 
 **A move in the strip moves the piece that was lifted, or nothing.** While a piece is lifted, by keys
 or by dragging, the keys that lay, take back, undo or redo do nothing. If the track changes in any
@@ -102,6 +109,8 @@ millimeter. The proofs take those points as given.
 - No repair leaves fewer over than one that's offered, or leaves as many and has fewer swaps.
 - The repairs on offer are for the track on the table, in the open box. The proof stops at the
   page's state, and doesn't cover how that's drawn.
+- Two swaps are paired as a move only if they take out and add the same piece. If any two do, the
+  earliest are paired. Putting the swaps into lines is only tested.
 
 **Saving.** The proofs stop short of the browser's storage, and of spelling a track in letters.
 
@@ -125,6 +134,8 @@ That a picked piece is on the table is checked on every pick, and it's proved to
 - That only a change to a track replaces the one that's saved, and that a box whose saved letters
   can't be read opens as new.
 - The words for repairs, refusals and the gap, and that a track reads back from its letters.
+  The lines for every set of up to three swaps on two short rows are read back, and must give the
+  track that those swaps make.
 - That a move in the strip moves the lifted piece or nothing, with the keys, a mouse and a finger.
 - That every box can be finished, and that the train fits under a bridge and calls at each station.
 - The page itself: its controls, figures, outlines, saving and layout. Undo, changing boxes and

@@ -2,7 +2,7 @@
 import ./pieces { row }
 
 // For each piece on the table, and for the end, what goes in before it and what becomes of it.
-data Place { arrivals: List<Piece> = [], piece: Piece? }
+data Place { arrivals: List<Piece> = [], moved: Size? = none, piece: Piece? }
 
 fn piece_called(noun: Str) -> Piece {
   Piece.all.first_where(piece => piece.noun == noun) else panic("no piece is called that")
@@ -21,7 +21,10 @@ fn follow(line: Str, pieces: [Piece], edit places: List<Place>) {
   match verb {
     "Add" => {
       (noun, place) = halves(rest.replace("at the end", end), " before piece ")
-      places[index_of(place)].arrivals.push(piece_called(noun))
+      (number, proviso) = place.cut_text(", just before the moved piece")
+      edit there = places[index_of(number)]
+      at = if proviso is none { there.arrivals.size } else { there.moved else panic("none moved") }
+      there.arrivals.insert(at, piece_called(noun))
     }
     "Swap" | "Flip" => {
       (number, noun) = halves(rest, if verb == "Swap" { " for a " } else { " to make a " })
@@ -33,7 +36,9 @@ fn follow(line: Str, pieces: [Piece], edit places: List<Place>) {
       expect places[index_of(number)].piece.take() == piece_called(noun)
       if to is some(place) {
         before = halves(place.replace("the end", end), "before piece ").1
-        places[index_of(before)].arrivals.push(piece_called(noun))
+        edit there = places[index_of(before)]
+        there.moved = there.arrivals.size
+        there.arrivals.push(piece_called(noun))
       }
     }
     else => panic("a line can't be read")
@@ -73,4 +78,21 @@ test "the lines for any three swaps describe their track, and add nothing that t
 
 fn can_follow(swap: Swap, earlier: Swap) -> Bool {
   swap.position() >= earlier.position() + (if earlier is :insert(_, _) { 0 } else { 1 })
+}
+
+test "a move stands where its first swap would, and takes the partner nearest the start" {
+  pieces = row("SLULD")
+  expect instructions([:insert(0, :left), :exchange(2, :short), :remove(3)], pieces)
+    == ["Move piece 4, a left curve, to before piece 1", "Swap piece 3 for a short straight"]
+  expect instructions([:remove(0), :remove(1), :insert(5, :left)], pieces)
+    == ["Take out piece 1, a straight", "Move piece 2, a left curve, to the end"]
+  expect instructions([:remove(1), :remove(3), :insert(5, :left)], pieces)
+    == ["Move piece 2, a left curve, to the end", "Take out piece 4, a left curve"]
+  expect instructions([:insert(0, :left), :remove(3), :insert(5, :left)], pieces)
+    == ["Move piece 4, a left curve, to before piece 1", "Add a left curve at the end"]
+}
+
+test "a piece that goes back the other way round isn't moved" {
+  expect instructions([:remove(0), :insert(2, :right)], row("LS"))
+    == ["Take out piece 1, a left curve", "Add a right curve at the end"]
 }

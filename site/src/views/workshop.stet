@@ -40,6 +40,9 @@ view Suggestion(repair: Repair) {
     <ul>
       for i, line in @lines key i { <li>{line}</li> }
     </ul>
+    if @lines.size > 1 {
+      <small>"These are made together. The numbers are those on the table now."</small>
+    }
     <p>{outcome(repair.mended)}</p>
     <div class="choices">
       <button class="primary small" autofocus on.click={game.mend()}>"Mend it"</button>

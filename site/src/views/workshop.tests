@@ -135,7 +135,7 @@ test "a circuit that can't be bettered isn't said to have a gap" {
 test "a repair that moves a piece says so in one line" {
   tab = open_tab("/")
   for target in ["Box 2: The Last Gap", "Find a repair"] { tab.click(target) }
-  expect tab.texts(css(".suggestion :is(li, p)"))
+  expect tab.texts(css(".suggestion :is(li, small, p)"))
     == ["Move piece 17, a left curve, to before piece 7", "That finishes the railway."]
   tab.click("Mend it")
   expect line(tab) == "SLLLUULSDDLLLLLRRRLL"
@@ -150,10 +150,21 @@ test "a repair can move a piece to the end" {
 test "a repair with several lines says that they're made together" {
   tab = open_saved("first-climb", "SULLSLLSDLLLS")
   tab.click("Find a repair")
-  expect tab.texts(css(".suggestion :is(li, p)")) == [
+  expect tab.texts(css(".suggestion :is(li, small, p)")) == [
     "Add a straight before piece 12",
     "Swap piece 13 for a left curve",
     "These are made together. The numbers are those on the table now.",
     "That finishes the railway.",
   ]
+}
+
+test "where a new piece and a moved one go to one place, the lines say which comes first" {
+  tab = open_saved("first-climb", "SULLLSLLSLSLL")
+  for target in ["Find a repair", "Another"] { tab.click(target) }
+  expect tab.texts(css(".suggestion li")) == [
+    "Move piece 3, a left curve, to before piece 10",
+    "Add a ramp down before piece 10, just before the moved piece",
+  ]
+  tab.click("Mend it")
+  expect line(tab) == "SULLSLLSDLLSLL"
 }
