@@ -1,5 +1,11 @@
 // Measures the words on the table, as the browser draws them.
 import test_tabs { BoundingBox, BrowserTab, css, open_tab }
+import ../levels
+import ../page_helpers { open_saved }
+import ../pieces { Piece, spell }
+import ../progress { opening }
+import ../repair { suggest }
+import ../track { Track, lay_out }
 
 with test_tabs
 
@@ -27,4 +33,47 @@ test "on a phone, the first gap's figure is clear of Valley" {
   tab.resize(390, 800)
   (figure, valley) = (boxes(tab, ".gap-marker text")[0], boxes(tab, ".sign text")[0])
   expect not figure.overlaps(valley)
+}
+
+// How many ramps an outline of this row shows.
+fn new_ramps(pieces: [Piece], railway: Track) -> Int {
+  lay_out(pieces).count(laid => laid.piece.kind == :ramp and not railway.laid.has(laid))
+}
+
+fn expect_clear_words(tab: BrowserTab, ramps: Int) {
+  for width in [1280, 390] {
+    tab.resize(width, 800)
+    words = boxes(tab, ".gap-marker text, .ghosts text")
+    all = words + boxes(tab, ".handle circle, .handle text, .sign text")
+    covered = words.count(word => all.count(other => word.overlaps(other)) != 1)
+    expect (width, words.size, covered) == (width, ramps + 1, 0)
+
+    // A word that has made way is still by its outline.
+    outlines = boxes(tab, ".ghosts path")
+    for word in boxes(tab, ".ghosts text") {
+      near = BoundingBox { ..word, y: word.y - word.height, height: word.height * 3.0 }
+      expect outlines.any(outline => outline.overlaps(near))
+    }
+  }
+}
+
+fn expect_clear_with_any_help(railway: Track) {
+  tab = open_saved(railway.level.id, spell(railway.pieces))
+  lid_ramps = new_ramps(railway.level.lid, railway)
+  expect_clear_words(tab, 0)
+  tab.press("p")
+  expect_clear_words(tab, lid_ramps)
+  for i, repair in suggest(railway) {
+    tab.click(if i == 0 { "Find a repair" } else { "Another" })
+    ramps = new_ramps(repair.mended.pieces, railway)
+    expect_clear_words(tab, lid_ramps + ramps)
+    tab.press("p")
+    expect_clear_words(tab, ramps)
+    tab.press("p")
+  }
+}
+
+test "in every box's opening, all the words are there and clear, with any help showing" {
+  set_time_limit(120s)
+  expect_clear_with_any_help(opening(levels.all[each(0..levels.all.size)]))
 }
