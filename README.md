@@ -66,7 +66,8 @@ Starting over is one step to undo.
 
 **The gap's figure and the words "up" and "down" keep clear** of each other, of piece numbers and of
 stations' names, and none is dropped. That's promised for each box's opening track and opening view,
-at 1280 by 800 and 390 by 800, plain or with the lid or a repair showing.
+at 1280 by 800 and 390 by 800, plain or with the lid or a repair showing. They make way in any other
+view too, but a word that finds no room nearby stays where it is.
 
 **The lid's outline has the colors of the track's heights,** and its higher pieces are drawn over its
 lower ones.
@@ -137,6 +138,7 @@ That a picked piece is on the table is checked on every pick, and it's proved to
   The lines for every set of up to three swaps on two short rows are read back, and must give the
   track that those swaps make.
 - That a move in the strip moves the lifted piece or nothing, with the keys, a mouse and a finger.
+- That words on the table keep clear. They're measured in Chromium, in one font.
 - That every box can be finished, and that the train fits under a bridge and calls at each station.
 - The page itself: its controls, figures, outlines, saving and layout. Undo, changing boxes and
   play in two tabs are compared with a model. The scenery has mostly been checked by eye, and nobody
@@ -156,7 +158,7 @@ It's all in site/src.
 | motion, proofs/search | Why the search misses nothing. Only proofs use these |
 | levels, progress, ride | The seven boxes, what's saved, and the train's journey |
 | bench, change, game, train, keys | The page's state |
-| scene/ | Solids for the landscape, track and train, and a camera that turns them into paths |
+| scene/ | Solids for the landscape, track and train, a camera that turns them into paths, and room for words |
 | views/ | The markup and its styles |
 
 The page uses Stet's look, icons, zoomable, sortable, undo, dialog, tooltips and shortcuts. It leaves

@@ -4,4 +4,13 @@
 .ghosts-mended { fill: #7db4ff77; stroke: var(--blue); }
 .ghosts-lid { fill: #fff6; stroke: white; stroke-dasharray: 4 4; }
 
-text { font-size: 14px; font-weight: 700; text-anchor: middle; fill: #23262d; stroke: none; }
+/* A word may have stepped off its outline and onto a tree, so it has a halo. */
+text {
+  font-weight: 700;
+  text-anchor: middle;
+  fill: #23262d;
+  stroke: #fffdf6;
+  stroke-width: 0.22em;
+  stroke-dasharray: none;
+  paint-order: stroke;
+}

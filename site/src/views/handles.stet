@@ -1,7 +1,20 @@
 // Lets a player pick a piece on the table. The strip does the same for the keyboard.
 import ../game
+import ../laid { Laid }
 import ../scene/camera { Camera }
+import ../scene/label { Area }
 import ../scene/track_model { deck, outline }
+
+const number_radius = 11.0
+
+// Messages name pieces by number, so the numbers show whenever a message does.
+pub live shows_numbers =
+  game.selected is not none or game.refusal is not none or game.shown_repair is not none
+
+pub fn number_area(piece: Laid, camera: Camera) -> Area {
+  middle = camera.project(piece.along(0.5).at.raised(deck))
+  Area { middle, width: 2.0 * number_radius, height: 2.0 * number_radius }
+}
 
 pub view Handles(camera: Camera) {
   live laid = game.railway.laid
@@ -9,13 +22,9 @@ pub view Handles(camera: Camera) {
   // Where two pieces overlap, a click should find the upper one.
   live from_lowest = @laid.sorted_indexes((a, b) => a.high() < b.high())
 
-  // Messages name pieces by number, so the numbers show whenever a message does.
-  live shows_numbers =
-    game.selected is not none or game.refusal is not none or game.shown_repair is not none
-
   for at in @from_lowest {
     piece = @laid.get(at) else continue
-    middle = camera.project(piece.along(0.5).at.raised(deck))
+    middle = number_area(piece, camera).middle
     <g
       id="handle-{at + 1}"
       class="handle"
@@ -25,7 +34,7 @@ pub view Handles(camera: Camera) {
     >
       <path d={camera.outline(outline(piece))}/>
       if @shows_numbers {
-        <circle cx={middle.x} cy={middle.y} r="11"/>
+        <circle cx={middle.x} cy={middle.y} r={number_radius}/>
         <text x={middle.x} y={middle.y} dy="0.36em">"{at + 1}"</text>
       }
     </g>

@@ -1,7 +1,6 @@
 .marker { pointer-events: none; }
 
 text {
-  font-size: var(--sign-size, 21px);
   font-weight: 700;
   text-anchor: middle;
   fill: var(--iron);

@@ -4,40 +4,53 @@ import ../gap
 import ../level { Station, station_reach }
 import ../pose { Pose, start }
 import ../scene/camera { Camera, Pixel }
+import ../scene/label { Label }
 import ../scene/solid { rectangle, ring }
 import ../scene/station_model { floor_of }
 import ../scene/track_model { deck }
 import ../track { Track }
 import ../vector { toward }
 
-pub view GapMarker(end: Pose, camera: Camera) {
+// The gap's length goes under the middle of its tape.
+pub fn gap_figure(end: Pose, camera: Camera, size: F64) -> Label? {
+  if end == start { return none }
+  middle = camera.project((frame_of(end).at + frame_of(start).at) * 0.5)
+  at = Pixel { ..middle, y: middle.y + 1.84 * size }
+  Label { text: gap.measure(end).distance_text(), at, size }
+}
+
+pub view GapMarker(end: Pose, figure: Label?, camera: Camera) {
   (from, to) = (frame_of(end), frame_of(start))
   arrow = [from.place(1.0, -2.4, deck), from.place(5.0, 0.0, deck), from.place(1.0, 2.4, deck)]
-  middle = camera.project((from.at + to.at) * 0.5)
 
   <g class="marker gap-marker">
     <path class="tape" d={camera.line([from.at.raised(deck), to.at.raised(deck)])}/>
     <path class="start-line" d={camera.outline(rectangle(to, 1.6, 8.0, up: deck))}/>
     <path class="arrow" d={camera.outline(arrow)}/>
-    if end != start {
-      <text x={middle.x} y={middle.y} dy="2.2em">{gap.measure(end).distance_text()}</text>
-    }
+    if figure is some(label) { <Lettering label={label}/> }
   </g>
 }
 
 // The ring shows where the track has to come, so it's at the station's own height.
-pub view StationSign(station: Station, railway: Track, camera: Camera) {
+pub view StationSign(station: Station, railway: Track, camera: Camera, size: F64) {
   is_served = railway.serves(station)
-  at = sign_place(station, railway, camera)
 
   <g class="marker sign" class.served={is_served}>
     if not is_served {
       <path class="reach" d={camera.outline(ring(floor_of(station), F64(station_reach), 32))}/>
     }
-    <text x={at.x.clamp(-410.0, 410.0)} y={at.y} dy="0.36em">
-      if is_served { "{station.name} ✓" } else { "{station.name} ▲{station.height}" }
-    </text>
+    <Lettering label={station_name(station, railway, camera, size)}/>
   </g>
+}
+
+view Lettering(label: Label) {
+  <text x={label.at.x} y={label.at.y} dy="0.36em" font-size={label.size}>{label.text}</text>
+}
+
+pub fn station_name(station: Station, railway: Track, camera: Camera, size: F64) -> Label {
+  mark = if railway.serves(station) { "✓" } else { "▲{station.height}" }
+  at = sign_place(station, railway, camera)
+  Label { text: "{station.name} {mark}", at: Pixel { ..at, x: at.x.clamp(-410.0, 410.0) }, size }
 }
 
 // A sign goes over the roof or under the tower, whichever is further from any track.

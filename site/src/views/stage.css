@@ -56,7 +56,6 @@
 }
 
 @media (max-width: 40rem) {
-  .stage { --sign-size: 30px; }
   .viewpoint { gap: 0 0.5rem; padding-inline: 0.5rem; border-radius: 1.05rem; }
   .viewpoint label { gap: 0.3rem; font-size: 0.7rem; }
   .viewpoint [type="range"] { width: 4.2rem; }

@@ -3,10 +3,11 @@ import extra/zoomable { Zoomable }
 import ../explain { explain }
 import ../game
 import ../scene/camera { Camera, Viewpoint }
+import ../scene/label { Area }
 import ./diorama { Diorama }
-import ./ghosts { Ghosts }
-import ./handles { Handles }
-import ./markers { Compass, GapMarker, StationSign }
+import ./ghosts { Ghosts, Plan }
+import ./handles { Handles, number_area }
+import ./markers { Compass, GapMarker, StationSign, gap_figure, station_name }
 
 var turn = -15.0
 var is_from_above = false
@@ -18,6 +19,71 @@ live viewpoint = if @is_from_above {
 }
 
 live camera = Camera(game.railway.level.tabletop, @viewpoint)
+
+var sign_size = sign_size_now()
+
+// On a phone the whole picture shrinks, so its signs are larger.
+fn sign_size_now() -> F64 {
+  if Window.matches_media("(max-width: 40rem)") { 30.0 } else { 21.0 }
+}
+
+task follow_window {
+  loop {
+    await Window.wait_for(["resize"])
+    @sign_size = sign_size_now()
+  }
+}
+
+// Names and numbers stay put. The gap's figure makes way for them, and the ramps' words for all
+// three.
+live fixed = names_and_numbers()
+live figure = gap_figure(game.railway.end, @camera, @sign_size).map(it => it.clear_of(@fixed))
+live plans = with_clear_words(plans_to_show())
+
+fn names_and_numbers() -> List<Area> {
+  railway = game.railway
+  names = railway.level.stations.map(it => station_name(it, railway, @camera, @sign_size).area())
+  if handles.shows_numbers {
+    names + railway.laid.map(it => number_area(it, @camera))
+  } else {
+    names
+  }
+}
+
+fn plans_to_show() -> List<Plan> {
+  railway = game.railway
+  var shown = List<Plan>()
+  if game.shows_lid and not railway.is_finished() {
+    shown.push(Plan(:lid, railway.level.lid, railway, @camera))
+  }
+
+  if game.shown_repair is some(repair) {
+    shown.push(Plan(:mended, repair.mended.pieces, railway, @camera))
+  }
+
+  if game.considered is some(piece) and game.can_supply(piece) {
+    shown.push(Plan(:planned, game.row_with(piece), railway, @camera))
+  }
+
+  if game.refusal is some(refusal) {
+    shown.push(Plan(:refused, refusal.change.made_to(railway.pieces), railway, @camera))
+  }
+
+  shown
+}
+
+fn with_clear_words(take shown: List<Plan>) -> List<Plan> {
+  var taken = copy @fixed
+  if @figure is some(figure) { taken.push(figure.area()) }
+  for edit plan in shown {
+    for edit word in plan.words {
+      word = word.clear_of(taken)
+      taken.push(word.area())
+    }
+  }
+
+  shown
+}
 
 pub view Stage() {
   <section class="stage" aria-label="The table">
@@ -34,7 +100,7 @@ pub view Stage() {
           aria-label="A model of the railway"
         >
           <Diorama track={game.railway} camera={@camera}/>
-          <Plans/>
+          for plan in @plans { <Ghosts plan={plan} camera={@camera}/> }
           <Handles camera={@camera}/>
           <Markers/>
         </svg>
@@ -52,26 +118,12 @@ pub view Stage() {
   </section>
 }
 
-view Plans() {
-  if game.shows_lid and not game.railway.is_finished() {
-    <Ghosts row={game.railway.level.lid} railway={game.railway} tone={:lid} camera={@camera}/>
-  }
-  if game.shown_repair is some(repair) {
-    <Ghosts row={repair.mended.pieces} railway={game.railway} tone={:mended} camera={@camera}/>
-  }
-  if game.considered is some(piece) and game.can_supply(piece) {
-    <Ghosts row={game.row_with(piece)} railway={game.railway} tone={:planned} camera={@camera}/>
-  }
-  if game.refusal is some(refusal) {
-    refused = refusal.change.made_to(game.railway.pieces)
-    <Ghosts row={refused} railway={game.railway} tone={:refused} camera={@camera}/>
-  }
-}
-
 view Markers() {
   <Compass turn={@turn}/>
   for station in game.railway.level.stations {
-    <StationSign station={station} railway={game.railway} camera={@camera}/>
+    <StationSign station={station} railway={game.railway} camera={@camera} size={@sign_size}/>
   }
-  if not game.railway.is_closed() { <GapMarker end={game.railway.end} camera={@camera}/> }
+  if not game.railway.is_closed() {
+    <GapMarker end={game.railway.end} figure={@figure} camera={@camera}/>
+  }
 }

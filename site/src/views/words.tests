@@ -77,3 +77,11 @@ test "in every box's opening, all the words are there and clear, with any help s
   set_time_limit(120s)
   expect_clear_with_any_help(opening(levels.all[each(0..levels.all.size)]))
 }
+
+test "the signs are larger on a phone, and follow the window's width" {
+  tab = open_tab("/")
+  for (width, size) in [(390, "30"), (1280, "21"), (640, "30")] {
+    tab.resize(width, 800)
+    expect tab.count(css(".marker text[font-size='{size}']")) == 3
+  }
+}
