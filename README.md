@@ -70,7 +70,7 @@ at 1280 by 800 and 390 by 800, plain or with the lid or a repair showing. They m
 view too, but a word that finds no room nearby stays where it is.
 
 **The lid's outline has the colors of the track's heights,** and its higher pieces are drawn over its
-lower ones.
+lower ones. A ramp has the color of its higher end, as it does in the strip.
 
 ## What's proved
 

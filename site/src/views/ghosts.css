@@ -2,7 +2,8 @@
 .ghosts-planned { fill: #fff8; stroke: var(--blue); }
 .ghosts-refused { fill: #e5484d66; stroke: var(--red); }
 .ghosts-mended { fill: #7db4ff77; stroke: var(--blue); }
-.ghosts-lid { fill: #fff6; stroke: white; stroke-dasharray: 4 4; }
+.ghosts-lid { stroke: white; stroke-dasharray: 4 4; }
+.ghosts-lid path { fill-opacity: 0.68; }
 
 /* A word may have stepped off its outline and onto a tree, so it has a halo. */
 text {

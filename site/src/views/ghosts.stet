@@ -3,12 +3,13 @@ import ../laid { Laid }
 import ../pieces { Piece }
 import ../scene/camera { Camera }
 import ../scene/label { Label }
+import ../scene/solid { height_color }
 import ../scene/track_model { deck, outline }
 import ../track { Track, lay_out }
 
 pub type Tone = planned | refused | mended | lid
 
-// The pieces to outline, with a word for each ramp.
+// The pieces to outline, from the lowest to the highest, with a word for each ramp.
 pub data Plan { key tone: Tone, laid: List<Laid>, words: List<Label> }
 
 // Takes the pieces of `row` that `railway` doesn't already have in the same place.
@@ -18,12 +19,20 @@ pub fn Plan.new(tone: Tone, row: [Piece], railway: Track, camera: Camera) -> Pla
     Label { text: ramp.piece.name, at: camera.project(ramp.along(0.5).at.raised(deck)), size: 14.0 }
   })
 
-  Plan { tone, laid: moved, words }
+  Plan { tone, laid: moved.sorted_by(laid => (laid.high(), laid.low())), words }
 }
 
 pub view Ghosts(plan: Plan, camera: Camera) {
   <g class="ghosts ghosts-{plan.tone.name}">
-    for i, laid in plan.laid key i { <path d={camera.outline(outline(laid))}/> }
+    for i, laid in plan.laid key i {
+      edge = camera.outline(outline(laid))
+      if plan.tone == :lid {
+        color = height_color(laid.high())
+        <path d={edge} fill="hsl({color.hue} {color.saturation}% {color.lightness}%)"/>
+      } else {
+        <path d={edge}/>
+      }
+    }
     for i, word in plan.words key i {
       <text x={word.at.x} y={word.at.y} dy="0.3em" font-size={word.size}>{word.text}</text>
     }

@@ -1,6 +1,11 @@
 import test_tabs { BrowserTab, css, open_tab, wait }
+import ../levels
 import ../page_helpers { lay, open_saved }
 import ../pieces { Piece }
+import ../scene/camera { Camera, Viewpoint }
+import ../scene/solid { height_color }
+import ../scene/track_model
+import ../track { lay_out }
 import ./tray { label }
 
 with test_tabs
@@ -122,4 +127,38 @@ test "a station's ring is drawn 17 cm from its middle" {
   tab = open_plan()
   for _ in 0..5 { tab.click("Take back") }
   expect (tab.attribute(css(".reach"), "d") else "").starts_with("M350.0 ")
+}
+
+fn tint(height: Int) -> Text {
+  color = height_color(height)
+  "[fill='hsl({color.hue} {color.saturation}% {color.lightness}%)']"
+}
+
+test "the lid has each station's color beside that station" {
+  tab = open_saved("summit", "SS")
+  tab.press("p")
+
+  // These are the rings of Pinewood, Snowline, Summit and Echo Wall.
+  rings = tab.bounding_boxes(css(".reach"))
+  for i, height in [1, 3, 4, 2] {
+    expect tab.bounding_boxes(css(".ghosts-lid {tint(height)}")).any(it => it.overlaps(rings[i]))
+  }
+}
+
+test "each piece of the lid has its height's color, and none is drawn over a higher one" {
+  tab = open_saved("summit", "")
+  tab.press("p")
+  level = levels.all[6]
+  seen_by = Camera(level.tabletop, Viewpoint {})
+  for laid in lay_out(level.lid) {
+    path = "[d='{seen_by.outline(track_model.outline(laid))}']"
+    expect tab.count(css(".ghosts-lid {path}{tint(laid.high())}")) == 1
+  }
+
+  for high in 1..=4 {
+    for low in 0..high {
+      expect tab.count(css(".ghosts-lid {tint(low)} ~ {tint(high)}")) > 0
+      expect tab.count(css(".ghosts-lid {tint(high)} ~ {tint(low)}")) == 0
+    }
+  }
 }
