@@ -119,9 +119,9 @@ millimeter. The proofs take those points as given.
 - A saved track that keeps the rules is loaded as it is. One that breaks them is cut back to the
   longest beginning that doesn't.
 
-**Starting over.** Nothing on the page calls `start_over` unless the player has just said yes to a
-question, and a look for another tab's change has found none. That look, the question's words and
-its closing when the track changes are only tested.
+**Starting over.** No control starts a box over unless the player has said yes to a question, and the
+page has looked for another tab's change and found none. It's only tested that the look comes after
+the yes and finds such a change, and that the question is the right one and closes when it should.
 
 That a picked piece is on the table is checked on every pick, and it's proved to stay so.
 
