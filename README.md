@@ -9,12 +9,6 @@ climbs round it.
 
 It's written in Stet, whose pages are experimental. It has been tried only in Chromium.
 
-## Question for the owner
-
-- **Is "just before the moved piece" the right wording?** In box 1, the second repair of SULLLSLLSLSLL
-  puts a ramp and then a moved curve before piece 10. The move's line has to stand first, which would
-  read as the curve and then the ramp. So in such a case, the added piece's line ends with those words.
-
 ## Playing
 
 - Press a piece in the box to lay it at the loose end. Resting on one, or tabbing to it, shows where
@@ -22,8 +16,11 @@ It's written in Stet, whose pages are experimental. It has been tried only in Ch
 - Pick a laid piece, on the table or in the strip, to swap it, take it out or put another before it.
   Drag it along the strip to move it.
 - The gauges show the gap back to the flag in position, heading and height.
+- **Get a hint**, or the key G, says whether your line can still be finished. It then offers the next
+  piece, or to go back to where the line went wrong.
 - **Find a repair** searches for up to three swaps that close the gap. **Peek at the lid** outlines
   one whole answer.
+- Finishing a box earns a tick, and finishing it without any of that help earns a star too.
 - **How to play** lists the keys. The browser remembers each box's track.
 
 ## The rules
@@ -55,6 +52,30 @@ same one, the same way round, is one line, a move. It stands where the first of 
 of two possible partners it takes the one nearer the start. Pieces that go to one place do so in the
 order of their lines, unless an added one's line ends "just before the moved piece".
 
+**A hint tells the truth about the track on the table.** A *way* is any finished railway of this box
+that begins with exactly the pieces that are down. A hint counts every way and nothing else, and
+doing as the hints say always ends in a finished railway. A finished railway gets no hint.
+
+- With a way, the hint gives only the count, until Show the next piece is pressed. That outlines the
+  piece that leaves the most ways, with ties in the order Left, Right, Straight, Short, Up, Down. Lay
+  it lays that at the loose end, even if a piece is picked.
+- With none, it names the first piece that leaves no way, and crosses out that and all later ones. Go
+  back returns just those to the box, as one step to undo. It also says if a repair would finish the
+  railway.
+- A hint goes at Hide, when the track or the box changes, and when repairs are asked for. A change
+  that's refused, or that leaves the same pieces, doesn't hide it. Asking for a hint hides any repairs
+  and, like asking for those, lets go of a picked piece.
+
+**A railway that was built with help never earns a star, and no star or tick is ever lost.** A box
+becomes *helped* when a hint, a repair or the lid is shown in it, and a box that's finished while it
+isn't helped earns a star. A search that finds no repair isn't help.
+
+- Being helped is saved for each box, and holds in every tab. Only an agreed Start over clears it,
+  which also hides all help in that box, in every tab, and clears the other tabs' Undo.
+- So a helped box offers Start over even on its opening track. Undoing that makes the box helped
+  again, if it was, and Redo doesn't clear it.
+- A save from before there were stars has none, and each of its boxes with a saved track is helped.
+
 **A move in the strip moves the piece that was lifted, or nothing.** While a piece is lifted, by keys
 or by dragging, the keys that lay, take back, undo or redo do nothing. If the track changes in any
 other way, as by a button, another box or another tab, the lift is called off.
@@ -66,8 +87,10 @@ Starting over is one step to undo.
 
 **The gap's figure and the words "up" and "down" keep clear** of each other, of piece numbers and of
 stations' names, and none is dropped. That's promised for each box's opening track and opening view,
-at 1280 by 800 and 390 by 800, plain or with the lid or a repair showing. They make way in any other
-view too, but a word that finds no room nearby stays where it is.
+at 1280 by 800 and 390 by 800, plain or with the lid, a repair or a hint showing. They make way in any
+other view too, but a word that finds no room nearby stays where it is.
+
+**Stations' names and heights are whole** in every box's opening view, at those two sizes.
 
 **The lid's outline has the colors of the track's heights,** and its higher pieces are drawn over its
 lower ones. A ramp has the color of its higher end, as it does in the strip.
