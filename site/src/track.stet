@@ -171,7 +171,7 @@ fn first_fault(level: Level, laid: [Laid]) -> Fault? {
   none
 }
 
-fn obstacle_to(laid: Laid, level: Level) -> Obstacle? {
+pub fn obstacle_to(laid: Laid, level: Level) -> Obstacle? {
   claim if result is some(obstacle) { hits(laid, obstacle, level) } else { is_clear(laid, level) }
 
   if laid.low() < 0 { return :ground }
