@@ -171,7 +171,7 @@ Run it all with `stet prove --thorough` and `stet test --thorough --scripts`.
 
 ## The code
 
-It's all in site/src.
+The page is in site/src.
 
 | Files | What they have |
 |-|-|
@@ -183,6 +183,11 @@ It's all in site/src.
 | bench, change, game, train, keys | The page's state |
 | scene/ | Solids for the landscape, track and train, a camera that turns them into paths, and room for words |
 | views/ | The markup and its styles |
+
+Hints read site/src/answers.txt, which holds all 11,286 finished railways in 13 KB. tools/answers
+finds them, in about a minute and 3.5 GB. **After changing a box or a rule, write that file again:**
+
+    stet build tools/answers/main.stet && tmp/main > site/src/answers.txt
 
 The page uses Stet's look, icons, zoomable, sortable, undo, dialog, tooltips and shortcuts. It leaves
 out toasts, because a refusal's sentence has to stay for just as long as its outline on the table.

@@ -1,10 +1,8 @@
-// Prints every finished railway of every box.
+// Prints site/src/answers.txt, which has to be written again when a box or a rule changes.
 import /site/src/levels
-import /site/src/pieces { spell }
+import ./fold { fold }
 import ./survey { finished_rows }
 
 fn main() {
-  for level in levels.all {
-    for row in finished_rows(level) { Console.print("{level.id} {spell(row)}") }
-  }
+  for level in levels.all { Console.print("{level.id} {fold(finished_rows(level))}") }
 }

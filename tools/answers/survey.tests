@@ -1,3 +1,4 @@
+import /site/src/answers { answers_to }
 import /site/src/levels
 import /site/src/pieces { spell }
 
@@ -17,4 +18,10 @@ test "in the first box, the survey finds the same railways as trying everything"
 test "the smaller boxes have as many railways as the owner counted" {
   set_time_limit(120s)
   expect levels.all[..4].map(level => finished_rows(level).size) == [22, 192, 26, 89]
+}
+
+test "the page's answers are up to date in all but the last box, which slow/answers.sh checks" {
+  set_time_limit(120s)
+  level = levels.all[each(0..6)]
+  expect answers_to(level) == finished_rows(level)
 }
