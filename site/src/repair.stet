@@ -3,7 +3,7 @@ import ./level { passes }
 import ./pieces { Kind, Piece }
 import ./search { would_close }
 import ./swap { Swap, after_swaps, are_in_order, swapped }
-import ./track { Track, is_circuit }
+import ./track { Track, is_circuit, is_railway }
 
 const most_suggestions = 3
 
@@ -18,6 +18,23 @@ pub fn suggest(broken: Track) -> List<Repair> {
   best = found.map(rank).min() else return []
   if broken.is_closed() and best.0 >= shortfall(broken) { return [] }
   found.filter(repair => rank(repair) == best).first_items(most_suggestions)
+}
+
+pub fn a_repair_finishes(broken: Track) -> Bool {
+  require not broken.is_finished()
+  claim result == has_finishing_repair(broken)
+
+  prove every it: Track {
+    left_undone(it) >= 0 and is_railway(it) == (is_circuit(it) and left_undone(it) == 0)
+  } by {
+    finished_leaves_nothing_undone(it)
+  }
+
+  suggest(broken).any(repair => repair.mended.is_finished())
+}
+
+pub spec fn has_finishing_repair(broken: Track) -> Bool {
+  any repair: Repair { mends(repair, broken) and is_railway(repair.mended) }
 }
 
 // Each repair that's offered helps. If any repair at all would help, then some are offered, and
@@ -55,6 +72,17 @@ spec fn left_undone(track: Track) -> Int {
   stock = track.level.stock
   unused = stock.curves + stock.straights + stock.shorts + stock.ramps - track.pieces.size
   unused + track.level.stations.count(station => not track.laid.any(it => passes(it, station)))
+}
+
+proof fn finished_leaves_nothing_undone(track: Track) {
+  claim left_undone(track) >= 0
+  claim is_railway(track) == (is_circuit(track) and left_undone(track) == 0)
+
+  prove track.pieces.size
+    == track.pieces.count(piece => piece.kind == :curve)
+      + track.pieces.count(piece => piece.kind == :straight)
+      + track.pieces.count(piece => piece.kind == :short)
+      + track.pieces.count(piece => piece.kind == :ramp)
 }
 
 fn all_repairs(broken: Track) -> List<Repair> {

@@ -144,6 +144,31 @@ proof fn lies_one_way(a: [Laid], b: [Laid], pieces: [Piece]) {
   if last >= 0 { lies_one_way(a[..last], b[..last], pieces[..last]) }
 }
 
+pub proof fn same_pieces_lie_alike(a: Track, b: Track) {
+  claim if a.pieces == b.pieces { a.laid == b.laid }
+
+  if a.pieces == b.pieces { lies_one_way(a.laid, b.laid, a.pieces) }
+}
+
+// No step is refused on the way to a track that keeps the rules, or on the way back from one.
+pub proof fn beginnings_can_be_built(whole: Track, pieces: [Piece]) {
+  require whole.pieces.starts_with(pieces)
+  claim not (build(whole.level, pieces) fails)
+
+  laid = lay_out(pieces)
+  lies_one_way(laid, whole.laid[..pieces.size], pieces)
+  prove every kind: Kind {
+    pieces.count(piece => piece.kind == kind) <= whole.pieces.count(piece => piece.kind == kind)
+  }
+
+  prove every later in 0..laid.size {
+    is_clear(laid[later], whole.level)
+      and every earlier in 0..later { has_headroom(laid, earlier, later) }
+  }
+
+  prove every fault: Fault { not has_fault(whole.level, pieces, laid, fault) }
+}
+
 fn first_fault(level: Level, laid: [Laid]) -> Fault? {
   claim (result is none) == every at in 0..laid.size {
     is_clear(laid[at], level) and every earlier in 0..at { has_headroom(laid, earlier, at) }
@@ -251,15 +276,18 @@ pub proof fn circuit_is_clear(circuit: Track, i: Size, j: Size) {
   crossing_is_mutual(a, b)
 }
 
+pub spec fn is_railway(track: Track) -> Bool {
+  is_circuit(track)
+    and (every kind: Kind {
+      track.pieces.count(piece => piece.kind == kind) == track.level.stock.count(kind)
+    })
+    and every station in track.level.stations {
+      any it in track.laid { passes(it, station) }
+    }
+}
+
 pub fn Track.is_finished(self) -> Bool {
-  claim result
-    == (@is_closed()
-      and (every kind: Kind {
-        @pieces.count(piece => piece.kind == kind) == @level.stock.count(kind)
-      })
-      and every station in @level.stations {
-        any it in @laid { passes(it, station) }
-      })
+  claim result == is_railway(self)
 
   @is_closed()
     and Kind.all.all(kind => @spare(kind) == 0)
