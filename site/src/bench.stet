@@ -1,6 +1,9 @@
 // The track on the table, together with all that refers to it. Another track takes a new Bench, so
 // nothing can be left over from the one before.
+import ./answers { answers_to }
 import ./change { Change }
+import ./hint { Hint, advise, is_true_of }
+import ./pieces { Piece }
 import ./repair { Repair, are_the_best, mends, suggest }
 import ./track { Fault, Track }
 
@@ -24,11 +27,18 @@ pub type Bench {
   // What the search found, or none if the player hasn't asked.
   pub readonly repairs: List<Repair>? = none,
   pub readonly repair_index: Size = 0,
+  pub readonly hint: Hint? = none,
+  shows_next_piece: Bool = false,
 }
   // The repairs on offer are the best ones for this track, in this box.
   claim if @repairs is some(found) { are_the_best(found, @track) }
   // If there are any, one of them is showing.
   claim if @repairs is some(found) { found.is_empty() or @repair_index < found.size }
+  // A hint is true of this track, in this box, and never shows beside repairs.
+  claim if @hint is some(hint) {
+    answers_to(@track.level) returns _ and is_true_of(hint, @track, answers_to(@track.level))
+  }
+  claim @hint is none or @repairs is none
   // Only a piece that's on the table can be picked.
   claim if @cursor.selected() is some(at) { at < @track.pieces.size }
   claim every method { identical(@track, old @track) }
@@ -36,6 +46,7 @@ pub type Bench {
 pub fn Bench.new(take track: Track) -> Bench {
   claim identical(result.track, track)
   claim result.cursor == :at_end and result.refusal is none and result.repairs is none
+  claim result.hint is none
 
   Bench { track }
 }
@@ -68,3 +79,22 @@ pub fn Bench.show_next_repair(edit self) {
 }
 
 pub fn Bench.dismiss_repairs(edit self) { @repairs = none }
+
+pub fn Bench.get_hint(edit self) {
+  claim if @track.is_finished() {
+    identical(self, old self)
+  } else {
+    @hint is not none and @hinted_piece() is none
+  }
+
+  if @track.is_finished() { return }
+  self = Bench { track: @track, hint: advise(@track, answers_to(@track.level)) }
+}
+
+pub fn Bench.show_next_piece(edit self) { @shows_next_piece = true }
+pub fn Bench.dismiss_hint(edit self) { @hint = none }
+
+// The piece to lay next, once the player has asked to see it.
+pub fn Bench.hinted_piece(self) -> Piece? {
+  if @shows_next_piece and @hint is some(:go_on(_, next)) { next } else { none }
+}

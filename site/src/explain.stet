@@ -1,5 +1,6 @@
-// Tells the player why a change can't be made, and what a repair would achieve.
+// Tells the player why a change can't be made, what a repair would achieve, and what a hint found.
 import ./change { Change }
+import ./hint { Hint }
 import ./laid { headroom }
 import ./track { Fault, Obstacle, Track }
 
@@ -43,4 +44,15 @@ pub fn outcome(mended: Track) -> Text {
 
   if shortcomings.is_empty() { return "That finishes the railway." }
   "That closes the circuit, but {shortcomings.join(" and ")}."
+}
+
+pub fn verdict(hint: Hint) -> Text {
+  match hint {
+    :go_on(1, _) => "This line can still be finished, in 1 way."
+    :go_on(ways, _) => "This line can still be finished, in {ways.with_commas()} ways."
+    :go_back(keep, can_be_repaired) => {
+      though = if can_be_repaired { " A repair would finish it, though." } else { "" }
+      "Adding pieces can't finish this line. It goes wrong at piece {keep + 1}.{though}"
+    }
+  }
 }

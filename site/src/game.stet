@@ -22,6 +22,8 @@ pub live refusal = @current.refusal
 pub live repairs = @current.repairs
 pub live repair_index = @current.repair_index
 pub live shown_repair = @current.shown_repair()
+pub live hint = @current.hint
+pub live hinted_piece = @current.hinted_piece()
 
 pub var shows_lid = false
 
@@ -77,7 +79,8 @@ pub fn attempt(change: Change) {
 // This is one step to undo, if it changes anything.
 fn put_down(built: Track) {
   if built.pieces == @railway.pieces {
-    @current = Bench(built)
+    move_cursor(:at_end)
+    dismiss_repairs()
   } else {
     @history.record(@railway)
     change_to(built)
@@ -138,6 +141,19 @@ pub fn mend() {
   if @shown_repair is some(repair) { put_down(copy repair.mended) }
 }
 
+pub fn follow_hint() {
+  advice = @hint else return
+  pieces = match advice {
+    :go_on(_, next) => @railway.pieces + [next]
+    :go_back(keep, _) => @railway.pieces[..keep].list()
+  }
+
+  put_down(build(@railway.level, pieces) catch _ { panic("a hint can't be followed") })
+}
+
+// Whether the hint that's showing would send this piece back to the box.
+pub fn is_astray(at: Size) -> Bool { @hint is some(:go_back(keep, _)) and at >= keep }
+
 pub fn undo_change() {
   var track = copy @railway
   if @history.undo(edit track) { change_to(track) }
@@ -151,4 +167,7 @@ pub fn redo_change() {
 pub fn find_repairs() { @current.find_repairs() }
 pub fn show_next_repair() { @current.show_next_repair() }
 pub fn dismiss_repairs() { @current.dismiss_repairs() }
+pub fn get_hint() { @current.get_hint() }
+pub fn show_next_piece() { @current.show_next_piece() }
+pub fn dismiss_hint() { @current.dismiss_hint() }
 pub fn toggle_lid() { @shows_lid = not @shows_lid }

@@ -3,7 +3,7 @@ import widgets/shortcuts { Command }
 import ./game
 import ./pieces { Piece }
 
-pub type Action = lay(Piece) | take_back | undo | redo | find_repair | peek | let_go
+pub type Action = lay(Piece) | take_back | undo | redo | hint | find_repair | peek | let_go
 
 pub const commands: List<Command<Action>> = [
   Command { id: :lay(:left), label: "Lay a left curve", keys: "l" },
@@ -16,6 +16,7 @@ pub const commands: List<Command<Action>> = [
   Command { id: :let_go, label: "Let go of a picked piece", keys: "escape" },
   Command { id: :undo, label: "Undo", keys: "mod+z" },
   Command { id: :redo, label: "Redo", keys: "mod+shift+z" },
+  Command { id: :hint, label: "Get a hint", keys: "g" },
   Command { id: :find_repair, label: "Find a repair", keys: "f" },
   Command { id: :peek, label: "Peek at the lid", keys: "p" },
 ]
@@ -30,6 +31,7 @@ pub fn press(event: KeyEvent, is_lifting: Bool) {
     :take_back => game.take_back()
     :undo => game.undo_change()
     :redo => game.redo_change()
+    :hint => game.get_hint()
     :find_repair => game.find_repairs()
     :peek => game.toggle_lid()
     :let_go => game.move_cursor(:at_end)

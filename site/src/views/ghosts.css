@@ -1,7 +1,7 @@
 .ghosts { pointer-events: none; stroke-width: 2; stroke-linejoin: round; }
 .ghosts-planned { fill: #fff8; stroke: var(--blue); }
 .ghosts-refused { fill: #e5484d66; stroke: var(--red); }
-.ghosts-mended { fill: #7db4ff77; stroke: var(--blue); }
+.ghosts-mended, .ghosts-hinted { fill: #7db4ff77; stroke: var(--blue); }
 .ghosts-lid { stroke: white; stroke-dasharray: 4 4; }
 .ghosts-lid path { fill-opacity: 0.68; }
 

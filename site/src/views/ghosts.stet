@@ -7,7 +7,7 @@ import ../scene/solid { height_color }
 import ../scene/track_model { deck, outline }
 import ../track { Track, lay_out }
 
-pub type Tone = planned | refused | mended | lid
+pub type Tone = planned | refused | mended | hinted | lid
 
 // The pieces to outline, from the lowest to the highest, with a word for each ramp.
 pub data Plan { key tone: Tone, laid: List<Laid>, words: List<Label> }

@@ -4,6 +4,9 @@ path { fill: transparent; stroke: transparent; stroke-width: 4; stroke-linejoin:
 circle { fill: #fffe; }
 text { font-size: 14px; font-weight: 700; text-anchor: middle; fill: var(--iron); }
 
+.astray path { fill: #fff8; stroke: var(--red); stroke-width: 2; stroke-dasharray: 5 4; }
+.astray .cross { stroke-width: 3.5; stroke-dasharray: none; pointer-events: none; }
+
 @media (hover: hover) {
   .handle:hover path { stroke: white; }
 }

@@ -8,12 +8,22 @@ import ../scene/track_model { deck, outline }
 const number_radius = 11.0
 
 // Messages name pieces by number, so the numbers show whenever a message does.
-pub live shows_numbers =
-  game.selected is not none or game.refusal is not none or game.shown_repair is not none
+pub live shows_numbers = game.selected is not none
+  or game.refusal is not none
+  or game.shown_repair is not none
+  or game.hint is some(:go_back(_, _))
 
 pub fn number_area(piece: Laid, camera: Camera) -> Area {
   middle = camera.project(piece.along(0.5).at.raised(deck))
   Area { middle, width: 2.0 * number_radius, height: 2.0 * number_radius }
+}
+
+// It runs from corner to corner, so that it shows on both sides of the piece's number.
+fn cross(piece: Laid, camera: Camera) -> Text {
+  (near, far) = (piece.along(0.05), piece.along(0.95))
+  [3.0, -3.0]
+    .map(side => camera.line([near.place(0.0, side, deck), far.place(0.0, -side, deck)]))
+    .join("")
 }
 
 pub view Handles(camera: Camera) {
@@ -30,9 +40,11 @@ pub view Handles(camera: Camera) {
       class="handle"
       role="presentation"
       class.selected={game.selected == at}
+      class.astray={game.is_astray(at)}
       on.click={game.toggle_selection(at)}
     >
       <path d={camera.outline(outline(piece))}/>
+      if game.is_astray(at) { <path class="cross" d={cross(piece, camera)}/> }
       if @shows_numbers {
         <circle cx={middle.x} cy={middle.y} r={number_radius}/>
         <text x={middle.x} y={middle.y} dy="0.36em">"{at + 1}"</text>

@@ -61,6 +61,10 @@ fn plans_to_show() -> List<Plan> {
     shown.push(Plan(:mended, repair.mended.pieces, railway, @camera))
   }
 
+  if game.hinted_piece is some(piece) {
+    shown.push(Plan(:hinted, railway.pieces + [piece], railway, @camera))
+  }
+
   if game.considered is some(piece) and game.can_supply(piece) {
     shown.push(Plan(:planned, game.row_with(piece), railway, @camera))
   }

@@ -26,6 +26,21 @@
 
 .link-piece[aria-pressed="true"] { box-shadow: 0 0 0 3px var(--blue); }
 
+.astray { position: relative; }
+
+.astray::after {
+  content: "✕";
+  position: absolute;
+  inset: 0;
+  border: 2px dashed var(--red);
+  border-radius: inherit;
+  background: linear-gradient(#fff9 60%, transparent 60%);
+  color: var(--red);
+  font-size: 1.4rem;
+  line-height: 1.5rem;
+  text-align: center;
+}
+
 /* Each handle goes under its piece, so that the longest line fits in one row. */
 .strip :global(ul) { gap: 0.2rem; }
 .strip :global(li) { flex-direction: column-reverse; gap: 0; padding: 0; border: 0; background: none; }

@@ -69,7 +69,9 @@ view LinkButton(link: Link) {
   <button
     id="piece-{link.at + 1}"
     class="plain link-piece"
+    class.astray={game.is_astray(link.at)}
     aria-label={link.name()}
+    aria-description={if game.is_astray(link.at) { some("Crossed out by the hint") } else { none }}
     aria-pressed={game.selected == link.at}
     style.background-color="hsl({color.hue} {color.saturation}% {color.lightness}%)"
     on.click={game.toggle_selection(link.at)}

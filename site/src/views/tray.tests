@@ -52,13 +52,14 @@ test "the game's keys do nothing while the question is open, even after a click 
     tab.pointer_up()
   }
 
-  for key in ["l", "r", "s", "h", "u", "d", "backspace", "ctrl+z", "ctrl+shift+z", "f", "p"] {
+  for key in ["l", "r", "s", "h", "u", "d", "backspace", "ctrl+z", "ctrl+shift+z", "f", "g", "p"] {
     tab.press(key)
     expect tab.is_visible(question) and saved_line(tab, "first-climb") == "SULLSLLS"
   }
 
   tab.press("escape")
-  expect not tab.is_visible(question) and tab.count(css(".refusal p, .no-repair, .ghosts")) == 0
+  expect not tab.is_visible(question)
+    and tab.count(css(".refusal p, .no-repair, .advice, .ghosts")) == 0
 }
 
 test "the question closes unanswered when another tab changes this box's track" {

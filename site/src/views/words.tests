@@ -1,5 +1,7 @@
 // Measures the words on the table, as the browser draws them.
 import test_tabs { BoundingBox, BrowserTab, css, open_tab }
+import ../answers { answers_to }
+import ../hint { advise }
 import ../levels
 import ../page_helpers { open_saved }
 import ../pieces { Piece, spell }
@@ -76,6 +78,16 @@ fn expect_clear_with_any_help(railway: Track) {
 test "in every box's opening, all the words are there and clear, with any help showing" {
   set_time_limit(120s)
   expect_clear_with_any_help(opening(levels.all[each(0..levels.all.size)]))
+}
+
+test "in every box's opening, all the words are there and clear with a hint showing" {
+  set_time_limit(120s)
+  level = levels.all[each(0..levels.all.size)]
+  tab = open_saved(level.id, spell(level.opening))
+  tab.press("g")
+  hint = advise(opening(level), answers_to(level))
+  if hint is :go_on(_, _) { tab.click("Show the next piece") }
+  expect_clear_words(tab, if hint is :go_on(_, :up | :down) { 1 } else { 0 })
 }
 
 test "the signs are larger on a phone, and follow the window's width" {

@@ -1,6 +1,6 @@
 .workshop { display: grid; gap: 0.4rem; font-size: 0.875rem; }
 
-.suggestion, .no-repair {
+.advice, .suggestion, .no-repair {
   display: grid;
   gap: 0.4rem;
   padding: 0.6rem 0.7rem;

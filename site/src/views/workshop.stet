@@ -1,12 +1,18 @@
-// Help for a player who's stuck: the search for repairs, and the picture on the lid.
+// Help for a player who's stuck: hints, the search for repairs, and the picture on the lid.
 import icons { Icon }
-import ../explain { outcome }
+import ../explain { outcome, verdict }
 import ../game
+import ../hint { Hint }
 import ../repair { Repair }
 import ../swap { instructions }
 
 pub view Workshop() {
   <div class="workshop">
+    if game.hint is some(hint) {
+      <Advice hint={hint}/>
+    } else {
+      <button on.click={game.get_hint()}><Icon name={icons.lightbulb}/>"Get a hint"</button>
+    }
     if game.shown_repair is some(repair) {
       <Suggestion repair={repair}/>
     } else {
@@ -18,6 +24,25 @@ pub view Workshop() {
         <Icon name={icons.eye}/>"Peek at the lid"
       </button>
     }
+  </div>
+}
+
+view Advice(hint: Hint) {
+  <div class="advice">
+    <p>{verdict(hint)}</p>
+    if game.hinted_piece is some(piece) { <p><strong>"Lay a {piece.noun} next."</strong></p> }
+    <div class="choices">
+      if hint is :go_back(_, _) {
+        <button class="primary small" autofocus on.click={game.follow_hint()}>"Go back"</button>
+      } else if game.hinted_piece is none {
+        <button class="primary small" autofocus on.click={game.show_next_piece()}>
+          "Show the next piece"
+        </button>
+      } else {
+        <button class="primary small" autofocus on.click={game.follow_hint()}>"Lay it"</button>
+      }
+      <button class="small ghost" on.click={game.dismiss_hint()}>"Hide"</button>
+    </div>
   </div>
 }
 

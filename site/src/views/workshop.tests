@@ -78,6 +78,15 @@ test "however the track changes, its repair is withdrawn" {
   expect tab.count(css(".suggestion, .ghosts-mended, .no-repair")) == 0
 }
 
+test "however the track changes, its hint is withdrawn" {
+  set_time_limit(120s)
+  tab = open_nearly_done()
+  for target in ["Get a hint", "Show the next piece"] { tab.click(target) }
+  expect tab.count(css(".advice, .ghosts-hinted")) == 2
+  change_track(tab, Upset.all[each(0..Upset.all.size)])
+  expect tab.count(css(".advice, .ghosts-hinted")) == 0
+}
+
 test "however the track changes, its picked piece and its refusal are forgotten" {
   set_time_limit(120s)
   tab = open_nearly_done()
