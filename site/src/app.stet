@@ -2,6 +2,7 @@ import widgets/dialog
 import widgets/tooltips
 import ./game
 import ./keys
+import ./progress { Progress }
 import ./views/help { Help }
 import ./views/report { Report }
 import ./views/shelf { Shelf }
@@ -13,6 +14,9 @@ import ./views/tray { Tray }
 claim before game.start_over() {
   dialog.confirm returned true and game.catch_up returned false
 }
+
+// Nothing but that yes clears a box's help from what's saved.
+claim before Progress.start_over(_, _) { dialog.confirm returned true }
 
 view Page() {
   <div class="page light" on.keydown={keys.press(event, strip.is_lifting)}>

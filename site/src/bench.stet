@@ -1,11 +1,11 @@
 // The track on the table, together with all that refers to it. Another track takes a new Bench, so
-// nothing can be left over from the one before.
+// nothing is left over from the one before, but for the lid and having been helped.
 import ./answers { answers_to }
 import ./change { Change }
 import ./hint { Hint, advise, is_true_of }
 import ./pieces { Piece }
 import ./repair { Repair, are_the_best, mends, suggest }
-import ./track { Fault, Track }
+import ./track { Fault, Track, is_railway }
 
 // Where the next piece from the box goes.
 pub type Cursor = at_end | instead_of(Size) | before(Size)
@@ -29,6 +29,8 @@ pub type Bench {
   pub readonly repair_index: Size = 0,
   pub readonly hint: Hint? = none,
   shows_next_piece: Bool = false,
+  is_peeking: Bool = false,
+  pub readonly is_helped: Bool,
 }
   // The repairs on offer are the best ones for this track, in this box.
   claim if @repairs is some(found) { are_the_best(found, @track) }
@@ -41,14 +43,45 @@ pub type Bench {
   claim @hint is none or @repairs is none
   // Only a piece that's on the table can be picked.
   claim if @cursor.selected() is some(at) { at < @track.pieces.size }
+  // No help shows without counting, and it's never forgotten.
+  claim @is_helped
+    or (@hint is none and (@repairs?.size else 0) == 0 and (not @is_peeking or is_railway(@track)))
+  claim every method {
+    if old @is_helped { @is_helped }
+  }
   claim every method { identical(@track, old @track) }
 
-pub fn Bench.new(take track: Track) -> Bench {
-  claim identical(result.track, track)
+pub fn Bench.new(take track: Track, is_helped: Bool) -> Bench {
+  claim identical(result.track, track) and result.is_helped == is_helped
+  claim result.cursor == :at_end and result.refusal is none and result.repairs is none
+  claim not result.shows_help()
+
+  Bench { track, is_helped }
+}
+
+// The lid isn't drawn over a finished railway, so it can come into view when that's changed.
+pub fn Bench.followed_by(self, take track: Track) -> Bench {
+  claim identical(result.track, track) and result.is_helped == (@is_helped or result.shows_lid())
   claim result.cursor == :at_end and result.refusal is none and result.repairs is none
   claim result.hint is none
 
-  Bench { track }
+  is_helped = @is_helped or (@is_peeking and not track.is_finished())
+  Bench { track, is_peeking: @is_peeking, is_helped }
+}
+
+pub fn Bench.shows_lid(self) -> Bool { @is_peeking and not @track.is_finished() }
+
+pub fn Bench.shows_help(self) -> Bool {
+  @hint is not none or @shown_repair() is not none or @shows_lid()
+}
+
+pub fn Bench.count_as_helped(edit self) { @is_helped = true }
+
+pub fn Bench.toggle_lid(edit self) {
+  claim @is_helped == (old @is_helped or @shows_lid())
+
+  if not @track.is_finished() { @is_helped = true }
+  @is_peeking = not @is_peeking
 }
 
 pub fn Bench.shown_repair(self) -> Repair? {
@@ -70,7 +103,12 @@ pub fn Bench.refuse(edit self, refusal: Refusal) { @refusal = refusal }
 pub fn Bench.find_repairs(edit self) {
   claim @repairs is some(found) and found.size <= 3
 
-  self = Bench { track: @track, repairs: suggest(@track) }
+  // A search that finds nothing isn't help.
+  claim @is_helped == (old @is_helped or @shown_repair() is not none)
+
+  repairs = suggest(@track)
+  is_helped = @is_helped or not repairs.is_empty()
+  self = Bench { track: @track, repairs, is_peeking: @is_peeking, is_helped }
 }
 
 pub fn Bench.show_next_repair(edit self) {
@@ -88,7 +126,8 @@ pub fn Bench.get_hint(edit self) {
   }
 
   if @track.is_finished() { return }
-  self = Bench { track: @track, hint: advise(@track, answers_to(@track.level)) }
+  advice = advise(@track, answers_to(@track.level))
+  self = Bench { track: @track, hint: advice, is_peeking: @is_peeking, is_helped: true }
 }
 
 pub fn Bench.show_next_piece(edit self) { @shows_next_piece = true }

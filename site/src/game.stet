@@ -12,8 +12,11 @@ import ./track { Track, build }
 live saved = storage.slot("mountain-railway", Progress {}, on.outside_change: follow_other_tab())
 pub live finished_boxes = @saved.value.finished
 
-var current = Bench(@saved.value.track_for(@saved.value.open_level()))
-pub var history = undo.History<Track>.new()
+// A track to undo or redo. If it had help, that comes back with it.
+pub data Step { track: Track, had_help: Bool }
+
+var current = saved_bench(@saved.value, @saved.value.open_level())
+pub var history = undo.History<Step>.new()
 
 pub live railway = @current.track
 pub live cursor = @current.cursor
@@ -24,8 +27,8 @@ pub live repair_index = @current.repair_index
 pub live shown_repair = @current.shown_repair()
 pub live hint = @current.hint
 pub live hinted_piece = @current.hinted_piece()
-
-pub var shows_lid = false
+pub live shows_lid = @current.shows_lid()
+pub live is_helped = @current.is_helped
 
 // The piece in the box that the pointer is resting on, or that Tab has come to.
 pub var considered: Piece? = none
@@ -36,16 +39,25 @@ pub fn stop_considering(piece: Piece) {
   if @considered == piece { @considered = none }
 }
 
+fn saved_bench(progress: Progress, level: Level) -> Bench {
+  Bench(progress.track_for(level), progress.is_helped(level.id))
+}
+
 pub fn open_box(level: Level) {
   if level.id == @railway.level.id { return }
   @saved.change(progress => progress.open_box = level.id)
-  load(@saved.value.track_for(level))
+  load(saved_bench(@saved.value, level))
 }
 
 // If this tab kept its own track and history, its next change would erase the other tab's work.
 fn follow_other_tab() {
-  theirs = @saved.value.track_for(@railway.level)
-  if theirs.pieces != @railway.pieces { load(theirs) }
+  theirs = saved_bench(@saved.value, @railway.level)
+  has_started_over = @is_helped and not theirs.is_helped
+  if theirs.track.pieces != @railway.pieces or has_started_over {
+    load(theirs)
+  } else if theirs.is_helped {
+    @current.count_as_helped()
+  }
 }
 
 // News from another tab can come late. This looks for it now, and says if it changed the track.
@@ -56,15 +68,24 @@ pub fn catch_up() -> Bool {
   @railway.pieces != shown
 }
 
-fn load(track: Track) {
-  @current = Bench(track)
+fn load(bench: Bench) {
+  @current = bench
   @history.clear()
-  @shows_lid = false
 }
 
+// Saving takes in any news from another tab, which may replace the bench, so it comes first.
 fn change_to(track: Track) {
-  @current = Bench(track)
-  @saved.change(progress => progress.record(track))
+  next = @current.followed_by(track)
+  @saved.change(progress => progress.record(track, next.is_helped))
+  @current = next
+  if @saved.value.is_helped(track.level.id) { @current.count_as_helped() }
+}
+
+fn this_step() -> Step { Step { track: @railway, had_help: @is_helped } }
+
+fn return_to(step: Step) {
+  if step.had_help { @current.count_as_helped() }
+  change_to(step.track)
 }
 
 pub fn attempt(change: Change) {
@@ -82,7 +103,7 @@ fn put_down(built: Track) {
     move_cursor(:at_end)
     dismiss_repairs()
   } else {
-    @history.record(@railway)
+    @history.record(this_step())
     change_to(built)
   }
 }
@@ -135,7 +156,13 @@ task withdraw_question {
   ask_to_start_over.stop()
 }
 
-pub fn start_over() { put_down(opening(@railway.level)) }
+// This is one step to undo, even if it leaves the same pieces.
+pub fn start_over() {
+  level = copy @railway.level
+  @history.record(this_step())
+  @current = Bench(opening(level), false)
+  @saved.change(progress => progress.start_over(level))
+}
 
 pub fn mend() {
   if @shown_repair is some(repair) { put_down(copy repair.mended) }
@@ -155,19 +182,27 @@ pub fn follow_hint() {
 pub fn is_astray(at: Size) -> Bool { @hint is some(:go_back(keep, _)) and at >= keep }
 
 pub fn undo_change() {
-  var track = copy @railway
-  if @history.undo(edit track) { change_to(track) }
+  var step = this_step()
+  if @history.undo(edit step) { return_to(step) }
 }
 
 pub fn redo_change() {
-  var track = copy @railway
-  if @history.redo(edit track) { change_to(track) }
+  var step = this_step()
+  if @history.redo(edit step) { return_to(step) }
 }
 
-pub fn find_repairs() { @current.find_repairs() }
+// This catches up first, or saving could bring news that hides the help again.
+fn ask_for_help(ask: fn(edit Bench)) {
+  _ = catch_up()
+  ask(edit @current)
+  box = copy @railway.level.id
+  if @current.shows_help() { @saved.change(progress => progress.record_help(box)) }
+}
+
+pub fn get_hint() { ask_for_help(bench => bench.get_hint()) }
+pub fn find_repairs() { ask_for_help(bench => bench.find_repairs()) }
+pub fn toggle_lid() { ask_for_help(bench => bench.toggle_lid()) }
 pub fn show_next_repair() { @current.show_next_repair() }
 pub fn dismiss_repairs() { @current.dismiss_repairs() }
-pub fn get_hint() { @current.get_hint() }
 pub fn show_next_piece() { @current.show_next_piece() }
 pub fn dismiss_hint() { @current.dismiss_hint() }
-pub fn toggle_lid() { @shows_lid = not @shows_lid }

@@ -23,8 +23,19 @@ pub fn save_unheard(tab: BrowserTab, box: Str, letters: Str) {
   tab.store(:local, "mountain-railway", saved_text(box, letters), is_heard: false)
 }
 
+// Changes what's saved in any way, in the moment before this tab hears of it.
+pub fn change_unheard(tab: BrowserTab, change: fn(edit Progress)) {
+  var progress = saved_progress(tab)
+  change(edit progress)
+  tab.store(:local, "mountain-railway", json.encode(progress), is_heard: false)
+}
+
+pub fn saved_progress(tab: BrowserTab) -> Progress {
+  json.decode<Progress>(tab.stored(:local, "mountain-railway") else return Progress {})
+}
+
 pub fn saved_line(tab: BrowserTab, box: Str) -> Text? {
-  progress = json.decode<Progress>(try tab.stored(:local, "mountain-railway"))
+  progress = saved_progress(tab)
   progress.tracks.get(box)
 }
 

@@ -10,11 +10,16 @@ pub data Progress {
   open_box: Text = "",
   tracks: Map<Text, Text> = Map(),
   finished: List<Text> = [],
+  // Older saves lack this, so read it with `is_helped`.
+  helped: Map<Text, Bool> = Map(),
 }
 
 pub Progress is Json
 
-pub fn Progress.record(edit self, track: Track) {
+// There's no telling how an older save's track was built, so it counts as helped.
+pub fn Progress.is_helped(self, box: Str) -> Bool { @helped.get(box) else @tracks.has(box) }
+
+pub fn Progress.record(edit self, track: Track, had_help: Bool) {
   // Taking a railway apart, or playing another box, never loses a tick.
   claim every id in old @finished { @finished.has(id) }
 
@@ -28,9 +33,36 @@ pub fn Progress.record(edit self, track: Track) {
   claim @open_box == box and @tracks.get(box) == spell(track.pieces)
   claim every id: Text { id == box or @tracks.get(id) == (old @tracks).get(id) }
 
+  // Help that any tab has had still counts, and saving a track isn't help in itself.
+  claim every id: Text {
+    @is_helped(id) == ((old self).is_helped(id) or (id == box and had_help))
+  }
+
+  @helped[track.level.id] = had_help or @is_helped(track.level.id)
   @open_box = track.level.id
   @tracks[track.level.id] = spell(track.pieces)
   if track.is_finished() { @finished.push_unique(track.level.id) }
+}
+
+pub fn Progress.record_help(edit self, box: Str) {
+  claim every id: Text { @is_helped(id) == (id == box or (old self).is_helped(id)) }
+  claim identical(self, Progress { ..old self, helped: @helped })
+
+  @helped[box] = true
+}
+
+pub fn Progress.start_over(edit self, level: Level) {
+  claim every id: Text {
+    @is_helped(id) == (id != level.id and (old self).is_helped(id))
+  }
+
+  // Nothing that was built with help is left in the box, and nothing else is lost.
+  claim @tracks.get(level.id) == spell(level.opening)
+  claim every id: Text { id == level.id or @tracks.get(id) == (old @tracks).get(id) }
+  claim every id in old @finished { @finished.has(id) }
+
+  @record(opening(level), false)
+  @helped[level.id] = false
 }
 
 pub fn Progress.open_level(self) -> Level {

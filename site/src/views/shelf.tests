@@ -96,7 +96,7 @@ test "only a change to a track replaces the one that's saved" {
 
   // The page can't spell this, so any write would show.
   tab = open_saved("first-climb", "S?")
-  for key in ["ctrl+z", "ctrl+shift+z", "f", "p", "h", "escape"] {
+  for key in ["ctrl+z", "ctrl+shift+z", "f", "g", "p", "h", "escape"] {
     tab.press(key)
     expect saved_line(tab, "first-climb") == "S?"
   }

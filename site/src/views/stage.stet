@@ -53,9 +53,7 @@ fn names_and_numbers() -> List<Area> {
 fn plans_to_show() -> List<Plan> {
   railway = game.railway
   var shown = List<Plan>()
-  if game.shows_lid and not railway.is_finished() {
-    shown.push(Plan(:lid, railway.level.lid, railway, @camera))
-  }
+  if game.shows_lid { shown.push(Plan(:lid, railway.level.lid, railway, @camera)) }
 
   if game.shown_repair is some(repair) {
     shown.push(Plan(:mended, repair.mended.pieces, railway, @camera))

@@ -30,7 +30,7 @@ pub view Tray() {
         <Icon name={icons.delete}/>"Take back"
       </button>
       <button
-        disabled={game.railway.pieces == game.railway.level.opening}
+        disabled={game.railway.pieces == game.railway.level.opening and not game.is_helped}
         on.click={game.ask_to_start_over()}
       >
         <Icon name={icons.package_open}/>"Start over"
