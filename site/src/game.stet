@@ -7,10 +7,15 @@ import ./change { Change }
 import ./level { Level }
 import ./pieces { Piece }
 import ./progress { Progress, opening }
+import ./stars { Stars }
 import ./track { Track, build }
 
 live saved = storage.slot("mountain-railway", Progress {}, on.outside_change: follow_other_tab())
 pub live finished_boxes = @saved.value.finished
+
+// These are kept apart, or a tab that still has the older page open would drop them as it saved.
+live saved_stars = storage.slot("mountain-railway-stars", Stars())
+pub live starred_boxes = @saved_stars.value
 
 // A track to undo or redo. If it had help, that comes back with it.
 pub data Step { track: Track, had_help: Bool }
@@ -78,7 +83,9 @@ fn change_to(track: Track) {
   next = @current.followed_by(track)
   @saved.change(progress => progress.record(track, next.is_helped))
   @current = next
-  if @saved.value.is_helped(track.level.id) { @current.count_as_helped() }
+  newest = copy @saved.value
+  if newest.is_helped(track.level.id) { @current.count_as_helped() }
+  if track.is_finished() { @saved_stars.change(earned => earned.award(track, newest)) }
 }
 
 fn this_step() -> Step { Step { track: @railway, had_help: @is_helped } }

@@ -43,8 +43,16 @@ view Rules() {
       "A near miss never counts. If the gap has a √2 in it, only curves and diagonals can cancel that."
     </li>
     <li>
+      <strong>"Not sure? "</strong>
+      "“Get a hint” counts the ways to finish your line, and can show the next piece. If there's no way, it crosses out the pieces to take back."
+    </li>
+    <li>
       <strong>"Stuck? "</strong>
       "“Find a repair” tries every way to add, swap or take out up to three pieces. The lid shows one whole answer."
+    </li>
+    <li>
+      <strong>"Earn a star "</strong>
+      "by finishing a box without seeing a hint, a repair or the lid. Once you've had help, only “Start over” lets you try again. A star is yours for good."
     </li>
   </ul>
 }

@@ -18,6 +18,15 @@ pub view Report() {
       if train.route is some(route) { <Ticket route={route}/> } else { <Unfinished/> }
     </section>
     <Goals/>
+    if not game.starred_boxes.has(game.railway.level.id) {
+      <p class="star-note">
+        if game.is_helped {
+          "Start over to try for a star."
+        } else {
+          "Finish without help for a star."
+        }
+      </p>
+    }
   </aside>
 }
 

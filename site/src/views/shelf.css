@@ -34,6 +34,9 @@ button[aria-pressed="true"] { border-color: var(--red); background: var(--red); 
   text-align: center;
 }
 
+.star { position: absolute; inset: auto -0.5rem -0.45rem auto; display: grid; color: #8a5a00; }
+.star :global(svg) { width: 1.15rem; height: 1.15rem; fill: #ffcf5c; }
+
 @media (max-width: 64rem) {
   .shelf { order: 1; width: 100%; gap: 0; }
 }
