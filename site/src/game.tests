@@ -10,34 +10,71 @@ import ./repair
 with test_tabs
 
 type Seat = first | second
-type Move = lay(Piece) | take_back | undo | redo | search | mend | other_box | reload
+
+type Move =
+  | lay(Piece)
+  | take_back
+  | undo
+  | redo
+  | search
+  | mend
+  | other_box
+  | reload
+  | hint
+  | peek
+  | start_over
+  | finish
 
 const nearly_done: List<Text> = ["SULLSLLSDLLS", "SLLLUULSDDLLLLLRRR"]
 
-data Kept { box: Int = 0, lines: List<Text> = nearly_done }
+data Kept {
+  box: Int = 0,
+  lines: List<Text> = nearly_done,
+  // The game begins with an older save, which has a track in each box.
+  helped: List<Bool> = [true, true],
+  ticked: List<Bool> = [false, false],
+  starred: List<Bool> = [false, false],
+}
 
 data Player {
   box: Int = 0,
-  undos: List<Text> = [],
+  // Each has a line, and whether this is a Start over of a box that was helped.
+  undos: List<(Text, Bool)> = [],
   redos: List<Text> = [],
   // What the repair that's showing would make.
   offer: Text? = none,
+  has_hint: Bool = false,
+  is_peeking: Bool = false,
 }
 
 fn built(box: Int, letters: Str) -> Track? {
   build(levels.all[box], row(letters)) catch _ { return none }
 }
 
+fn Kept.is_finished(self, box: Int) -> Bool {
+  built(box, @lines[box]) is some(it) and it.is_finished()
+}
+
+// What's left to lay, if the line is on its way to the lid's answer.
+fn rest_of_lid(box: Int, letters: Str) -> List<Piece> {
+  levels.all[box].lid.strip_prefix(row(letters)) else []
+}
+
 fn Player.change_to(edit self, letters: Str, edit kept: Kept) {
   if built(@box, letters) is none { return }
-  self = Player { box: @box, undos: @undos + [kept.lines[@box]] }
+  self = Player { box: @box, undos: @undos + [(kept.lines[@box], false)], is_peeking: @is_peeking }
   @save(letters, edit kept)
 }
 
 fn Player.save(edit self, letters: Str, edit kept: Kept) {
   @offer = none
+  @has_hint = false
   kept.box = @box
   kept.lines[@box] = letters
+  if kept.is_finished(@box) {
+    kept.ticked[@box] = true
+    if not kept.helped[@box] { kept.starred[@box] = true }
+  }
 }
 
 fn Player.play(edit self, move: Move, edit kept: Kept) {
@@ -45,17 +82,19 @@ fn Player.play(edit self, move: Move, edit kept: Kept) {
   match move {
     :lay(piece) => @change_to("{now}{piece.letter}", edit kept)
     :take_back => if now != "" { @change_to(now[..now.size - 1], edit kept) }
-    :undo => if @undos.pop() is some(letters) {
+    :undo => if @undos.pop() is some((letters, was_helped)) {
+      if was_helped { kept.helped[@box] = true }
       @redos.push(now)
       @save(letters, edit kept)
     }
     :redo => if @redos.pop() is some(letters) {
-      @undos.push(now)
+      @undos.push((now, false))
       @save(letters, edit kept)
     }
     :search => {
       found = repair.suggest(built(@box, now) else panic("the model broke a rule"))
       @offer = found.first().map(it => spell(it.mended.pieces))
+      @has_hint = false
     }
     :mend => if @offer.take() is some(letters) { @change_to(letters, edit kept) }
     :other_box => {
@@ -63,8 +102,25 @@ fn Player.play(edit self, move: Move, edit kept: Kept) {
       kept.box = @box
     }
     :reload => self = Player { box: kept.box }
+    :hint => if not kept.is_finished(@box) {
+      @has_hint = true
+      @offer = none
+    }
+    :peek => @is_peeking = not @is_peeking
+    :start_over => {
+      opening_line = spell(levels.all[@box].opening)
+      if now == opening_line and not kept.helped[@box] { return }
+      self = Player { box: @box, undos: @undos + [(now, kept.helped[@box])] }
+      kept.helped[@box] = false
+      @save(opening_line, edit kept)
+    }
+    :finish => for piece in rest_of_lid(@box, now) { @play(:lay(piece), edit kept) }
   }
+
+  if @has_hint or @offer is not none or @sees_lid(kept) { kept.helped[@box] = true }
 }
+
+fn Player.sees_lid(self, kept: Kept) -> Bool { @is_peeking and not kept.is_finished(@box) }
 
 fn play_on(tab: BrowserTab, move: Move, player: Player) {
   match move {
@@ -76,21 +132,28 @@ fn play_on(tab: BrowserTab, move: Move, player: Player) {
     :mend => if player.offer is not none { tab.click("Mend it") }
     :other_box => tab.click(css(".shelf button", text: "{2 - player.box}"))
     :reload => tab.reload()
+    :hint => tab.press("g")
+    :peek => tab.press("p")
+    :start_over => if tab.is_enabled("Start over") { page_helpers.start_over(tab) }
+    :finish => for piece in rest_of_lid(player.box, line(tab)) { play_on(tab, :lay(piece), player) }
   }
 }
 
-fn expect_same_as_model(moves: [(Seat, Move)]) {
+fn expect_same_as_model(moves: [(Seat, Move)]) -> ignorable Kept {
   tracks = Map.of([0, 1], box => (levels.all[box].id, nearly_done[box]))
   first = open_tab("/")
   first.store(:local, "mountain-railway", json.encode(Progress { tracks }))
   tabs = [first, open_tab("/")]
   var kept = Kept {}, players = [Player {}, Player {}]
   for (seat, move) in moves {
-    (mover, other, before) = (Int(seat), 1 - Int(seat), copy kept.lines)
+    (mover, other, before) = (Int(seat), 1 - Int(seat), copy kept)
     play_on(tabs[mover], move, players[mover])
     players[mover].play(move, edit kept)
     box = players[other].box
-    if kept.lines[box] != before[box] { players[other] = Player { box } }
+    if kept.lines[box] != before.lines[box] or (before.helped[box] and not kept.helped[box]) {
+      players[other] = Player { box }
+    }
+
     wait(50ms)
     for i, player in players {
       expect line(tabs[i]) == kept.lines[player.box]
@@ -98,7 +161,27 @@ fn expect_same_as_model(moves: [(Seat, Move)]) {
       expect tabs[i].is_disabled("Undo") == player.undos.is_empty()
       expect tabs[i].is_disabled("Redo") == player.redos.is_empty()
       expect tabs[i].is_visible("Mend it") == (player.offer is not none)
+      expect_same_help(tabs[i], player, kept)
     }
+  }
+
+  kept
+}
+
+fn expect_same_help(tab: BrowserTab, player: Player, kept: Kept) {
+  expect (tab.count(css(".advice")) == 1) == player.has_hint
+  expect (tab.count(css(".ghosts-lid")) == 1) == player.sees_lid(kept)
+  note = if kept.helped[player.box] {
+    "Start over to try for a star."
+  } else {
+    "Finish without help for a star."
+  }
+
+  expect tab.texts(css(".star-note")).join("") == if kept.starred[player.box] { "" } else { note }
+  for box in 0..2 {
+    name = tab.name_of(css(".shelf button", text: "{box + 1}"))
+    expect (name.contains(", finished"), name.ends_with(" unaided"))
+      == (kept.ticked[box], kept.starred[box])
   }
 }
 
@@ -127,4 +210,22 @@ test "two tabs agree with the model through a long game" {
   }
 
   expect_same_as_model(moves)
+}
+
+test "two tabs agree with the model on help and stars" {
+  set_time_limit(120s)
+  var dice = random.new(each(1, 2, 3, 4)), moves = List<(Seat, Move)>()
+  choices: List<Move> = [
+    :hint, :peek, :search, :undo, :undo, :redo, :take_back, :reload, :other_box,
+  ]
+  for _ in 0..5 {
+    moves.push((Seat.all[dice.below(2)], :start_over))
+    for _ in 0..3 {
+      moves.push((Seat.all[dice.below(2)], choices[dice.below(choices.size)]))
+    }
+
+    moves.push((Seat.all[dice.below(2)], :finish))
+  }
+
+  expect expect_same_as_model(moves).ticked.has(true)
 }
