@@ -49,8 +49,11 @@ view Lettering(label: Label) {
 
 pub fn station_name(station: Station, railway: Track, camera: Camera, size: F64) -> Label {
   mark = if railway.serves(station) { "✓" } else { "▲{station.height}" }
-  at = sign_place(station, railway, camera)
-  Label { text: "{station.name} {mark}", at: Pixel { ..at, x: at.x.clamp(-410.0, 410.0) }, size }
+  sign = Label { text: "{station.name} {mark}", at: sign_place(station, railway, camera), size }
+
+  // The whole sign has to be inside the picture, which reaches 500 to each side of its middle.
+  furthest = 500.0 - sign.area().width / 2.0
+  Label { ..sign, at: Pixel { ..sign.at, x: sign.at.x.clamp(-furthest, furthest) } }
 }
 
 // A sign goes over the roof or under the tower, whichever is further from any track.

@@ -90,6 +90,23 @@ test "in every box's opening, all the words are there and clear with a hint show
   expect_clear_words(tab, if hint is :go_on(_, :up | :down) { 1 } else { 0 })
 }
 
+test "in every box's opening, the stations' names and heights are whole" {
+  set_time_limit(120s)
+  tab = open_tab("/")
+  tab.resize(each(390, 1280), 800)
+  for i, level in levels.all {
+    tab.click("Box {i + 1}: {level.name}")
+    (stage, signs) = (tab.bounding_box(css(".stage")), boxes(tab, ".sign text"))
+    covers = signs + tab.bounding_boxes(css(".viewpoint, .stage button"))
+    expect signs.size == level.stations.size
+    for sign in signs {
+      expect stage.x <= sign.x and sign.x + sign.width <= stage.x + stage.width
+      expect stage.y <= sign.y and sign.y + sign.height <= stage.y + stage.height
+      expect covers.count(other => sign.overlaps(other)) == 1
+    }
+  }
+}
+
 test "the signs are larger on a phone, and follow the window's width" {
   tab = open_tab("/")
   for (width, size) in [(390, "30"), (1280, "21"), (640, "30")] {
