@@ -165,3 +165,14 @@ test "a piece can be moved when nothing can be saved" {
   drop(tab, :space)
   expect line(tab) == "SULLLSLSD"
 }
+
+test "a piece that's lifted can still be dropped after asking for a hint" {
+  tab = open_tab("/")
+  last = each("S", "U")
+  lay(tab, last)
+  lift(tab, :space)
+  tab.press("g")
+  expect tab.is_visible(if last == "S" { "Show the next piece" } else { "Go back" })
+  drop(tab, :space)
+  expect line(tab) == "SULLLSL{last}" and tab.count(css(".advice")) == 0
+}

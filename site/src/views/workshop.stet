@@ -5,6 +5,7 @@ import ../game
 import ../hint { Hint }
 import ../repair { Repair }
 import ../swap { instructions }
+import ./strip
 
 pub view Workshop() {
   <div class="workshop">
@@ -28,14 +29,19 @@ pub view Workshop() {
 }
 
 view Advice(hint: Hint) {
+  // A lifted piece keeps the focus, or the key that's meant to drop it would press a button here.
+  var takes_focus = not strip.is_lifting
+
   <div class="advice">
     <p>{verdict(hint)}</p>
     if game.hinted_piece is some(piece) { <p><strong>"Lay a {piece.noun} next."</strong></p> }
     <div class="choices">
       if hint is :go_back(_, _) {
-        <button class="primary small" autofocus on.click={game.follow_hint()}>"Go back"</button>
+        <button class="primary small" autofocus={@takes_focus} on.click={game.follow_hint()}>
+          "Go back"
+        </button>
       } else if game.hinted_piece is none {
-        <button class="primary small" autofocus on.click={game.show_next_piece()}>
+        <button class="primary small" autofocus={@takes_focus} on.click={game.show_next_piece()}>
           "Show the next piece"
         </button>
       } else {
