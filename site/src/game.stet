@@ -65,11 +65,16 @@ fn follow_other_tab() {
   }
 }
 
-// News from another tab can come late. This looks for it now, and says if it changed the track.
-pub fn catch_up() -> Bool {
-  shown = copy @railway.pieces
+// News from another tab can come late.
+fn look_for_news() {
   @saved.read_again()
   follow_other_tab()
+}
+
+// Looks for news now, and says if it changed the track.
+pub fn catch_up() -> Bool {
+  shown = copy @railway.pieces
+  look_for_news()
   @railway.pieces != shown
 }
 
@@ -198,9 +203,9 @@ pub fn redo_change() {
   if @history.redo(edit step) { return_to(step) }
 }
 
-// This catches up first, or saving could bring news that hides the help again.
+// This looks for news first, or saving could bring some that hides the help again.
 fn ask_for_help(ask: fn(edit Bench)) {
-  _ = catch_up()
+  look_for_news()
   ask(edit @current)
   box = copy @railway.level.id
   if @current.shows_help() { @saved.change(progress => progress.record_help(box)) }
