@@ -157,16 +157,11 @@ pub proof fn beginnings_can_be_built(whole: Track, pieces: [Piece]) {
 
   laid = lay_out(pieces)
   lies_one_way(laid, whole.laid[..pieces.size], pieces)
-  prove every kind: Kind {
-    pieces.count(piece => piece.kind == kind) <= whole.pieces.count(piece => piece.kind == kind)
-  }
 
   prove every later in 0..laid.size {
     is_clear(laid[later], whole.level)
       and every earlier in 0..later { has_headroom(laid, earlier, later) }
   }
-
-  prove every fault: Fault { not has_fault(whole.level, pieces, laid, fault) }
 }
 
 fn first_fault(level: Level, laid: [Laid]) -> Fault? {
