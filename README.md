@@ -62,13 +62,14 @@ doing as the hints say always ends in a finished railway. A finished railway get
 - With none, it names the first piece that leaves no way, and crosses out that and all later ones. Go
   back returns just those to the box, as one step to undo. It also says if a repair would finish the
   railway.
-- A hint goes at Hide, when the track or the box changes, and when repairs are asked for. A change
-  that's refused, or that leaves the same pieces, doesn't hide it. Asking for a hint hides any repairs
-  and, like asking for those, lets go of a picked piece.
+- A hint goes at Hide, when the track or the box changes, and when repairs are asked for. A refused
+  change doesn't hide it, and nor does swapping a piece for its twin. Asking for a hint hides any
+  repairs and, like asking for those, lets go of a picked piece.
 
 **A railway that was built with help never earns a star, and no star or tick is ever lost.** A box
 becomes *helped* when a hint, a repair or the lid is shown in it, and a box that's finished while it
-isn't helped earns a star. A search that finds no repair isn't help.
+isn't helped earns a star. A search that finds no repair isn't help. The lid isn't drawn over a
+finished railway, so a peek there counts only once it comes into view.
 
 - Being helped is saved for each box, and holds in every tab. Only an agreed Start over clears it,
   which also hides all help in that box, in every tab, and clears the other tabs' Undo.
@@ -136,6 +137,27 @@ millimeter. The proofs take those points as given.
 - Two swaps are paired as a move only if they take out and add the same piece. If any two do, the
   earliest are paired. Putting the swaps into lines is only tested.
 
+**Hints.** These are about the list of a box's finished railways that comes with the page. That the
+list has them all, and nothing else, is only tested.
+
+- The hint in the page's state is for the track on the table, in the open box, and is never there
+  beside repairs. Asking gives one unless the railway is finished, and doesn't yet show a piece.
+- Its count is that of the listed railways that begin with the track. Its next piece leaves the most
+  of them, and is the first in the box that does.
+- It says to go back just when the count would be 0, and then keeps the longest beginning that has a
+  way. It mentions a repair just when some repair would finish the railway.
+- If all that's listed are finished railways, the next piece is on the way to one. No beginning of a
+  track that keeps the rules is refused. That Lay it and Go back do as the hint says is only tested.
+
+**Stars.** Each of these is proved of one part. That the page passes being helped from each to the
+next, and through Undo and other tabs, is only tested.
+
+- Whenever the page's state has a hint, a repair or the lid showing, it's helped. Going on to another
+  track doesn't clear that, and a search that finds no repair doesn't set it.
+- Saving a track never clears any box's help. Starting over clears only its own box's, and saves the
+  opening in place of its track.
+- A star is awarded just for a finished railway whose box isn't saved as helped, and none is removed.
+
 **Saving.** The proofs stop short of the browser's storage, and of spelling a track in letters.
 
 - Saving one box's track changes no other's. A box gets its tick just by being finished, and keeps it.
@@ -155,19 +177,25 @@ That a picked piece is on the table is checked on every pick, and it's proved to
 - Which count in the box each piece is taken from.
 - That three repairs are offered when three tie, and that they differ. In all seven boxes, the search
   and its choices are also compared with trying every three changes.
+- That the hints' list is right. Every railway in it is built and found to be finished, no two are
+  the same, and each box has as many as the owner counted. It's compared with a fresh search, which
+  for box 1 is compared with trying everything.
+- That a hint comes within two seconds, which was timed by hand. The slowest of four lines in box 7,
+  with 0 to 36 pieces, took half a second in Chromium.
 - That only a change to a track replaces the one that's saved, and that a box whose saved letters
   can't be read opens as new.
-- The words for repairs, refusals and the gap, and that a track reads back from its letters.
+- The words for hints, repairs, refusals and the gap, and that a track reads back from its letters.
   The lines for every set of up to three swaps on two short rows are read back, and must give the
   track that those swaps make.
 - That a move in the strip moves the lifted piece or nothing, with the keys, a mouse and a finger.
-- That words on the table keep clear. They're measured in Chromium, in one font.
+- That words on the table keep clear, and that stations' signs are whole. They're measured in
+  Chromium, in one font.
 - That every box can be finished, and that the train fits under a bridge and calls at each station.
-- The page itself: its controls, figures, outlines, saving and layout. Undo, changing boxes and
-  play in two tabs are compared with a model. The scenery has mostly been checked by eye, and nobody
-  has listened to the whistle.
+- The page itself: its controls, figures, outlines, saving and layout. Undo, changing boxes, help,
+  stars and play in two tabs are compared with a model. The scenery has mostly been checked by eye,
+  and nobody has listened to the whistle.
 
-Run it all with `stet prove --thorough` and `stet test --thorough --scripts`.
+Run it all with `stet prove --thorough`, `stet test --thorough --scripts` and `slow/answers.sh`.
 
 ## The code
 
@@ -179,7 +207,8 @@ The page is in site/src.
 | centerline, laid, level, track | The room that a piece takes up, and the rules for a whole track |
 | swap, search, repair | The search for repairs |
 | motion, proofs/search | Why the search misses nothing. Only proofs use these |
-| levels, progress, ride | The seven boxes, what's saved, and the train's journey |
+| answers, hint | Every finished railway of each box, and what a hint makes of them |
+| levels, progress, stars, ride | The seven boxes, what's saved, and the train's journey |
 | bench, change, game, train, keys | The page's state |
 | scene/ | Solids for the landscape, track and train, a camera that turns them into paths, and room for words |
 | views/ | The markup and its styles |

@@ -15,7 +15,7 @@ claim before game.start_over() {
   dialog.confirm returned true and game.catch_up returned false
 }
 
-// Nothing but that yes clears a box's help from what's saved.
+// Nor can a control go around that, and clear a box's help in what's saved.
 claim before Progress.start_over(_, _) { dialog.confirm returned true }
 
 view Page() {
