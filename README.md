@@ -9,6 +9,15 @@ climbs round it.
 
 It's written in Stet, whose pages are experimental. It has been tried only in Chromium.
 
+## Question for the owner
+
+- **Should a link's track be able to earn a star?** A link is to work as if you'd laid its track
+  yourself, but a railway that was built with help never earns a star. Otherwise you could peek,
+  finish, copy the link, start over and open it. So Copy link adds `&unaided=1` in a box that isn't
+  helped, and a link without that makes its box helped. A box that's begun on a phone can still earn
+  its star at a desk, but so does a friend who opens your unaided railway, or anyone who types the
+  mark. Counting every link as help would stop all three.
+
 ## Playing
 
 - Press a piece in the box to lay it at the loose end. Resting on one, or tabbing to it, shows where
@@ -21,6 +30,7 @@ It's written in Stet, whose pages are experimental. It has been tried only in Ch
 - **Find a repair** searches for up to three swaps that close the gap. **Peek at the lid** outlines
   one whole answer.
 - Finishing a box earns a tick, and finishing it without any of that help earns a star too.
+- **Copy link** copies an address that opens this box with this track, in any browser.
 - **How to play** lists the keys. The browser remembers each box's track.
 
 ## The rules
@@ -67,9 +77,10 @@ doing as the hints say always ends in a finished railway. A finished railway get
   repairs and, like asking for those, lets go of a picked piece.
 
 **A railway that was built with help never earns a star, and no star or tick is ever lost.** A box
-becomes *helped* when a hint, a repair or the lid is shown in it, and a box that's finished while it
-isn't helped earns a star. A search that finds no repair isn't help. The lid isn't drawn over a
-finished railway, so a peek there counts only once it comes into view.
+becomes *helped* when a hint, a repair or the lid is shown in it, or a link that isn't marked unaided
+lays its track there. A box that's finished while it isn't helped earns a star. A search that finds no
+repair isn't help. The lid isn't drawn over a finished railway, so a peek there counts only once it
+comes into view.
 
 - Being helped is saved for each box, and holds in every tab. Only an agreed Start over clears it,
   which also hides all help in that box, in every tab, and clears the other tabs' Undo.
@@ -85,6 +96,25 @@ other way, as by a button, another box or another tab, the lift is called off.
 my track" has the focus, Escape does the same, and neither changes anything. The game's keys do
 nothing while the question is open, and it closes unanswered if another tab changes this box's track.
 Starting over is one step to undo.
+
+**A copied link gives exactly the track that was on the table, in the same box, in any browser.** It's
+the page's address with the box and its pieces, as in `?box=first-climb&track=SULLSLL`. L and R are
+curves, S is a straight, s is a short straight, and U and D are ramps. If the box isn't helped, the
+link ends in `&unaided=1`. If the browser won't copy it, the page shows it, ready to select.
+
+**A link never changes another box, and never replaces the player's own track unless they agree.**
+
+- Opening one opens its box and lays its track, which is saved and is one step to undo. A finished
+  railway earns its tick. If the box has that track already, the link only opens the box.
+- If the box has any other track than its opening, even an empty one, the page shows that and asks
+  first. The question behaves as Start over's does.
+- There's no telling how a track was built if its link isn't marked unaided, so laying it makes the
+  box helped. A link that lays nothing doesn't, and no link clears being helped.
+- A link with an unknown box or letter, with only one of `box` and `track`, or with a track that the
+  box would refuse changes nothing, and the page says so until that's dismissed. Anything else in the
+  address is ignored, and of a part that comes twice, the first counts.
+- Once a link is dealt with, the address is the page's plain one. A reload while the question is still
+  open asks it again.
 
 **The gap's figure and the words "up" and "down" keep clear** of each other, of piece numbers and of
 stations' names, and none is dropped. That's promised for each box's opening track and opening view,
