@@ -110,7 +110,7 @@ pub const all: List<Level> = [
   Level {
     id: "summit",
     name: "The Summit Line",
-    blurb: "Thirty-six pieces, five stations and four steps to climb. Nobody will mind if you peek at the lid.",
+    blurb: "Thirty-six pieces, five stations and four steps to climb.",
     stock: Stock { curves: 22, straights: 4, shorts: 2, ramps: 8 },
     tabletop: Circle { x: 2, y: 5, radius: 104 },
     stations: [

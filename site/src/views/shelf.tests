@@ -114,3 +114,9 @@ test "one bad piece at the end of a saved track doesn't lose the rest" {
   good = "SSULLsLLLULUsLLLLLRULLLDSSRDLLLLLDD"
   expect line(open_saved("summit", "{good}S")) == good
 }
+
+test "the last box doesn't invite a peek, which would cost its star" {
+  tab = open_tab("/")
+  tab.click("Box 7: The Summit Line")
+  expect tab.texts(css(".brief p")) == ["Thirty-six pieces, five stations and four steps to climb."]
+}
