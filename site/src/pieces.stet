@@ -55,12 +55,37 @@ pub fn closes(pieces: [Piece]) -> Bool { not pieces.is_empty() and end_of(pieces
 pub fn spell(pieces: [Piece]) -> Text { pieces.map(piece => "{piece.letter}").join("") }
 
 pub fn parse(letters: Str) -> List<Piece>? {
+  // Every letter is read, or none is.
+  claim if result is some(pieces) {
+    pieces.map(piece => Int(piece.letter)) == utf8_chars(letters)
+  } else {
+    any code in utf8_chars(letters) {
+      every piece: Piece { Int(piece.letter) != code }
+    }
+  }
+
   var pieces = List<Piece>()
   for letter in letters.chars {
     pieces.push(try Piece.all.first_where(it => it.letter == letter))
   }
 
   pieces
+}
+
+pub proof fn letters_read_back(pieces: [Piece]) {
+  claim parse(spell(pieces)) is some(again) and again == pieces
+
+  has_a_letter_each(pieces)
+}
+
+proof fn has_a_letter_each(pieces: [Piece]) {
+  claim utf8_chars(spell(pieces)) == pieces.map(piece => Int(piece.letter))
+
+  last = pieces.last() else return
+  rest = pieces[..pieces.size - 1]
+  has_a_letter_each(rest)
+  prove spell(pieces) == spell(rest) + "{last.letter}"
+  utf8_chars_join(spell(rest), "{last.letter}")
 }
 
 // Reads letters that are written in the source.
