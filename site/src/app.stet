@@ -1,14 +1,18 @@
 import widgets/dialog
+import widgets/toasts
 import widgets/tooltips
 import ./game
 import ./keys
 import ./progress { Progress }
+import ./views/copy_link { BrowserClipboard, Copier }
 import ./views/help { Help }
 import ./views/report { Report }
 import ./views/shelf { Shelf }
 import ./views/stage { Stage }
 import ./views/strip { Strip }
 import ./views/tray { Tray }
+
+with Copier = BrowserClipboard {}
 
 // A box starts over only if the player has agreed, and no other tab has changed its track.
 claim before game.start_over() {
@@ -36,6 +40,7 @@ view Page() {
       <Report/>
     </main>
     <dialog.ConfirmDialog/>
+    <toasts.ToastList/>
     <tooltips.Tooltips/>
   </div>
 }

@@ -1,5 +1,6 @@
 import json
 import test_tabs { BrowserTab, css, open_blank_tab }
+import url
 import ./pieces { Piece, row, spell }
 import ./progress { Progress }
 import ./views/tray { label }
@@ -56,4 +57,12 @@ pub fn spares(tab: BrowserTab) -> Text { tab.texts(css(".spare")).join(" ") }
 pub fn line(tab: BrowserTab) -> Text {
   names = List.filled_by(tab.count(css(".link-piece")), i => tab.name_of(css("#piece-{i + 1}")))
   spell(names.filter_map(name => Piece.all.first_where(piece => name.ends_with(", {piece.noun}"))))
+}
+
+// Presses Copy link, and gives the whole address that it copied, without its site.
+pub fn copy_link(tab: BrowserTab) -> Text {
+  tab.click("Copy link")
+  copied = tab.copied() else panic("nothing was copied")
+  site = url.resolve(copied, "/") else panic("a link has to name its site")
+  copied[site.size - 1..]
 }
