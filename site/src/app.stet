@@ -1,8 +1,10 @@
+import router
 import widgets/dialog
 import widgets/toasts
 import widgets/tooltips
 import ./game
 import ./keys
+import ./link { is_link, read_link }
 import ./progress { Progress }
 import ./views/copy_link { BrowserClipboard, Copier }
 import ./views/help { Help }
@@ -21,6 +23,26 @@ claim before game.start_over() {
 
 // Nor can a control go around that, and clear a box's help in what's saved.
 claim before Progress.start_over(_, _) { dialog.confirm returned true }
+
+// A link replaces nothing but a box's opening, unless the player has agreed to lose what's there.
+claim before game.lay_linked(_) {
+  game.shows_opening returned true
+    or (dialog.confirm returned true and game.catch_up returned false)
+}
+
+task open_link {
+  (before_fragment, _) = router.url.cut('#')
+  (path, some(query)) = before_fragment.cut('?') else return
+  if not is_link(query) { return }
+  if read_link(query) is some(link) {
+    await game.follow_link(link)
+  } else {
+    // This stays until it's dismissed, since a link may open in a tab that nobody is looking at.
+    toasts.show("That link doesn't hold a track that can be laid.", kind: :error, duration: 0s)
+  }
+
+  router.replace(Href.on_this_site(path) else "/")
+}
 
 view Page() {
   <div class="page light" on.keydown={keys.press(event, strip.is_lifting)}>

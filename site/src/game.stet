@@ -5,6 +5,7 @@ import widgets/dialog
 import ./bench { Bench, Cursor, Refusal }
 import ./change { Change }
 import ./level { Level }
+import ./link { Link }
 import ./pieces { Piece }
 import ./progress { Progress, opening }
 import ./stars { Stars }
@@ -174,6 +175,38 @@ pub fn start_over() {
   @history.record(this_step())
   @current = Bench(opening(level), false)
   @saved.change(progress => progress.start_over(level))
+}
+
+// Returns once the link is dealt with, whether or not its track was laid.
+pub fn follow_link(link: Link) {
+  open_box(link.track.level)
+  if @railway.pieces == link.track.pieces { return }
+  if shows_opening() {
+    lay_linked(link)
+    return
+  }
+
+  // Like Start over's, this question is withdrawn if the track that it's about changes.
+  shown = copy @railway
+  await race(() => await ask_to_replace(link), () => { await until @railway != shown })
+}
+
+fn shows_opening() -> Bool { @railway.pieces == @railway.level.opening }
+
+fn ask_to_replace(link: Link) {
+  agrees = await dialog.confirm(
+    "Replace your track with the link's?",
+    accept: "Replace",
+    decline: "Keep my track",
+    is_destructive: true,
+  )
+  if agrees and not catch_up() { lay_linked(link) }
+}
+
+// A link that isn't marked unaided may carry a track that had help, even past Start over.
+fn lay_linked(link: Link) {
+  if not link.is_unaided { @current.count_as_helped() }
+  put_down(link.track)
 }
 
 pub fn mend() {

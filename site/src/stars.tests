@@ -1,6 +1,6 @@
 import test_tabs { BrowserTab, css, open_blank_tab, open_tab, wait }
 import ./levels
-import ./page_helpers { change_unheard, lay, line, start_over }
+import ./page_helpers { change_unheard, copy_link, lay, line, start_over }
 
 with test_tabs
 
@@ -84,6 +84,46 @@ test "a star outlasts a save by the older page" {
   tab.store(:local, "mountain-railway", older_save)
   tab.reload()
   expect tab.is_visible(starred)
+}
+
+test "a link can't win a star for a railway that had help, here or in another browser" {
+  set_time_limit(120s)
+  tab = open_tab("/")
+  tab.click("Peek at the lid")
+  rest = each("", "L")
+  lay(tab, "SDLLSLL"[..7 - rest.size])
+  link = copy_link(tab)
+  start_over(tab)
+  tab.visit(link)
+  for it in [tab, open_tab(link, browser: "desk")] {
+    lay(it, rest)
+    expect it.is_visible(ticked) and note(it) == must_start_over
+  }
+}
+
+test "a box that's begun unaided can earn its star in another browser" {
+  tab = open_tab("/")
+  rest = each("", "L")
+  lay(tab, "SDLLSLL"[..7 - rest.size])
+  desk = open_tab(copy_link(tab), browser: "desk")
+  lay(desk, rest)
+  expect desk.is_visible(starred)
+}
+
+test "an unaided link doesn't clear a box's help" {
+  tab = open_tab("/")
+  tab.click("Get a hint")
+  tab.visit("/?box=first-climb&track=SULLSLLSDLLSLL&unaided=1")
+  expect tab.is_visible(ticked) and note(tab) == must_start_over
+}
+
+test "a link that lays nothing doesn't cost the star" {
+  tab = open_tab("/")
+  lay(tab, "SD")
+  tab.visit("/?box=first-climb&track=SULLSLLSD")
+  tab.visit("/?box=first-climb&track=SULLSLLSDLLSLL")
+  tab.click("Keep my track")
+  expect note(tab) == can_earn
 }
 
 test "How to play explains hints and stars" {
