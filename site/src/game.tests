@@ -24,6 +24,10 @@ type Move =
   | peek
   | start_over
   | finish
+  | link(Visit)
+
+// A link to open, and the player's answer if there's a question.
+data Visit { box: Int, letters: Text, is_unaided: Bool, agrees: Bool }
 
 const nearly_done: List<Text> = ["SULLSLLSDLLS", "SLLLUULSDDLLLLLRRR"]
 
@@ -115,6 +119,15 @@ fn Player.play(edit self, move: Move, edit kept: Kept) {
       @save(opening_line, edit kept)
     }
     :finish => for piece in rest_of_lid(@box, now) { @play(:lay(piece), edit kept) }
+    :link(link) => {
+      self = Player { box: link.box }
+      kept.box = link.box
+      there = copy kept.lines[@box]
+      if there != link.letters and (there == spell(levels.all[@box].opening) or link.agrees) {
+        if not link.is_unaided { kept.helped[@box] = true }
+        @change_to(link.letters, edit kept)
+      }
+    }
   }
 
   if @has_hint or @offer is not none or @sees_lid(kept) { kept.helped[@box] = true }
@@ -136,6 +149,13 @@ fn play_on(tab: BrowserTab, move: Move, player: Player) {
     :peek => tab.press("p")
     :start_over => if tab.is_enabled("Start over") { page_helpers.start_over(tab) }
     :finish => for piece in rest_of_lid(player.box, line(tab)) { play_on(tab, :lay(piece), player) }
+    :link(link) => {
+      mark = if link.is_unaided { "&unaided=1" } else { "" }
+      tab.visit("/?box={levels.all[link.box].id}&track={link.letters}{mark}")
+      if tab.is_visible("Replace") {
+        tab.click(if link.agrees { "Replace" } else { "Keep my track" })
+      }
+    }
   }
 }
 
@@ -228,4 +248,22 @@ test "two tabs agree with the model on help and stars" {
   }
 
   expect expect_same_as_model(moves).ticked.has(true)
+}
+
+test "two tabs agree with the model on links" {
+  set_time_limit(120s)
+  var dice = random.new(each(1, 2, 3, 4)), moves = List<(Seat, Move)>()
+  choices: List<Move> = [:start_over, :start_over, :undo, :redo, :peek, :finish]
+  for _ in 0..6 {
+    (seat, box) = (Seat.all[dice.below(2)], dice.below(2))
+    lines = [spell(levels.all[box].opening), nearly_done[box], spell(levels.all[box].lid)]
+    (is_unaided, agrees) = (dice.below(2) == 0, dice.below(3) > 0)
+    moves.push((seat, :link(Visit { box, letters: lines[dice.below(3)], is_unaided, agrees })))
+    for _ in 0..2 { moves.push((seat, choices[dice.below(choices.size)])) }
+  }
+
+  // However the game went, an unaided railway earns a star in a box that has started over.
+  whole = Visit { box: 0, letters: spell(levels.all[0].lid), is_unaided: true, agrees: false }
+  moves += [(:first, :link(whole)), (:first, :start_over), (:second, :link(whole))]
+  expect expect_same_as_model(moves).starred[0]
 }
