@@ -54,5 +54,9 @@ view Rules() {
       <strong>"Earn a star "</strong>
       "by finishing a box without seeing a hint, a repair or the lid. Once you've had help, only “Start over” lets you try again. A star is yours for good."
     </li>
+    <li>
+      <strong>"Take it with you. "</strong>
+      "“Copy link” gives an address that opens this box and track in any browser. It asks before it replaces a track of your own. Opening it counts as help, unless it was copied from a box that had none."
+    </li>
   </ul>
 }

@@ -164,6 +164,19 @@ test "Replace doesn't lose a newer track that this tab hasn't heard of" {
   expect line(tab) == "SULL" and saved_line(tab, "round-the-lake") == "SULL" and is_settled(tab)
 }
 
+test "the longest railway goes through a link" {
+  letters = "SSULLsLLLULUsLLLLLRULLLDSSRDLLLLLDDR"
+  desk = open_tab(copy_link(open_saved("summit", letters)), browser: "desk")
+  expect table(desk) == "The Summit Line: {letters}" and desk.is_visible("All aboard!")
+  expect desk.is_visible("Box 7: The Summit Line, finished")
+}
+
+test "How to play explains links" {
+  tab = open_tab("/")
+  tab.click("How to play")
+  expect tab.has_text(css("dialog"), "“Copy link” gives an address")
+}
+
 test "a link opens when nothing can be saved" {
   tab = open_tab("/")
   tab.set_storage_full(true)
