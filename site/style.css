@@ -52,7 +52,8 @@ main {
 /* On a narrow screen, the box goes just under the table, so that both are in view. */
 @media (max-width: 64rem) {
   .page { min-height: 0; max-width: 46rem; margin-inline: auto; padding: 0.6rem; }
-  h1 { font-size: 1.3rem; }
+  .masthead { column-gap: 0; }
+  h1 { flex: 1; font-size: min(1.3rem, 5.8vw); }
   main { grid-template: "brief" "stage" "tray" "strip" "report" / minmax(0, 1fr); }
   .brief h2 { font-size: 1.15rem; }
 }

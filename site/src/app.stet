@@ -6,7 +6,7 @@ import ./game
 import ./keys
 import ./link { is_link, read_link }
 import ./progress { Progress }
-import ./views/copy_link { BrowserClipboard, Copier }
+import ./views/copy_link { BrowserClipboard, Copier, CopyLink }
 import ./views/help { Help }
 import ./views/report { Report }
 import ./views/shelf { Shelf }
@@ -49,6 +49,7 @@ view Page() {
     <header class="masthead">
       <h1>"Close the Mountain Railway"</h1>
       <Shelf/>
+      <CopyLink/>
       <Help/>
     </header>
     <main>

@@ -35,7 +35,10 @@ pub view CopyLink() {
     }
   }
 
-  <button class="copy-link" on.click={copy_link()}><Icon name={icons.link}/>"Copy link"</button>
+  <button class="ghost" aria-label="Copy link" on.click={copy_link()}>
+    <Icon name={icons.link}/>
+    <span class="wide-only">"Copy link"</span>
+  </button>
   if @uncopied is some(address) {
     <dialog.Dialog aria-label="Copy this link" on.close={@uncopied = none}>
       <h2>"Copy this link"</h2>

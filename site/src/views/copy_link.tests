@@ -49,3 +49,14 @@ test "if the browser won't copy, the link is shown to select" with Copier = Refu
   if each(true, false) { tab.click("Close") } else { tab.press("escape") }
   expect tab.count(css("dialog")) == 0 and line(tab) == "SULL" and tab.is_focused("Copy link")
 }
+
+test "Copy link doesn't make a laptop's page scroll, or take a row of a phone's" {
+  tab = open_saved("spiral", "S")
+  for (width, height) in [(1025, 640), (1366, 753)] {
+    tab.resize(width, height)
+    expect tab.bounding_box(css(".page")).height == F64(height)
+  }
+
+  tab.resize(320, 640)
+  expect tab.bounding_box("Copy link").y == tab.bounding_box("How to play").y
+}

@@ -2,7 +2,6 @@
 import icons { Icon }
 import ../game
 import ../pieces { Kind, Piece }
-import ./copy_link { CopyLink }
 import ./piece_icon { PieceIcon }
 
 pub table label(piece: Piece) -> Str {
@@ -42,7 +41,6 @@ pub view Tray() {
       <button disabled={not game.history.can_redo()} on.click={game.redo_change()}>
         <Icon name={icons.redo_2}/>"Redo"
       </button>
-      <CopyLink/>
     </div>
   </section>
 }
