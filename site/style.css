@@ -49,6 +49,9 @@ main {
 .brief h2 { font-size: 1.4rem; }
 .brief p { font-size: 0.85rem; line-height: 1.35; color: #5f5443; }
 
+/* A link's question is about a track that the player may not have seen lately, so it keeps clear. */
+.opening-link dialog.confirm { margin-bottom: 0.5rem; }
+
 /* On a narrow screen, the box goes just under the table, so that both are in view. */
 @media (max-width: 64rem) {
   .page { min-height: 0; max-width: 46rem; margin-inline: auto; padding: 0.6rem; }

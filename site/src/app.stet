@@ -30,12 +30,16 @@ claim before game.lay_linked(_) {
     or (dialog.confirm returned true and game.catch_up returned false)
 }
 
+var is_opening_link = false
+
 task open_link {
   (before_fragment, _) = router.url.cut('#')
   (path, some(query)) = before_fragment.cut('?') else return
   if not is_link(query) { return }
   if read_link(query) is some(link) {
+    @is_opening_link = true
     await game.follow_link(link)
+    @is_opening_link = false
   } else {
     // This stays until it's dismissed, since a link may open in a tab that nobody is looking at.
     toasts.show("That link doesn't hold a track that can be laid.", kind: :error, duration: 0s)
@@ -45,7 +49,7 @@ task open_link {
 }
 
 view Page() {
-  <div class="page light" on.keydown={keys.press(event, strip.is_lifting)}>
+  <div class="page light" class.opening-link={@is_opening_link} on.keydown={keys.press(event, strip.is_lifting)}>
     <header class="masthead">
       <h1>"Close the Mountain Railway"</h1>
       <Shelf/>

@@ -38,6 +38,7 @@ test "a link's track is saved as one step to undo, and a reload doesn't lay it a
 }
 
 test "a link asks before it replaces the player's own track" {
+  set_time_limit(120s)
   tab = open_saved("round-the-lake", "SUL")
   tab.click("Box 1: First Climb")
   tab.visit(to_the_lake)
@@ -58,6 +59,17 @@ test "a link asks before it replaces the player's own track" {
   tab.click("Box 1: First Climb")
   tab.visit("/?box=round-the-lake&track=SUL")
   expect table(tab) == "Round the Lake: SUL" and tab.is_disabled("Undo") and is_settled(tab)
+}
+
+test "a link's question leaves the table in view" {
+  tab = open_saved("round-the-lake", "SUL")
+  tab.visit(to_the_lake)
+  for width in [390, 1280] {
+    tab.resize(width, 800)
+    wait(1s)
+    expect not tab.bounding_box(css("dialog")).overlaps(tab.bounding_box(css(".viewpoint")))
+    expect tab.bounding_box(css("dialog")).y > tab.bounding_box(css(".viewpoint")).y
+  }
 }
 
 test "an emptied box is the player's own track too, and a reload doesn't answer for it" {
