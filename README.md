@@ -180,7 +180,7 @@ list has them all, and nothing else, is only tested.
   track that keeps the rules is refused. That Lay it and Go back do as the hint says is only tested.
 
 **Stars.** Each of these is proved of one part. That the page passes being helped from each to the
-next, and through Undo and other tabs, is only tested.
+next, and through Undo, links and other tabs, is only tested.
 
 - Whenever the page's state has a hint, a repair or the lid showing, it's helped. Going on to another
   track doesn't clear that, and a search that finds no repair doesn't set it.
@@ -188,8 +188,9 @@ next, and through Undo and other tabs, is only tested.
   opening in place of its track.
 - A star is awarded just for a finished railway whose box isn't saved as helped, and none is removed.
 
-**Saving.** The proofs stop short of the browser's storage, and of spelling a track in letters.
+**Saving.** The proofs stop short of the browser's storage.
 
+- Any row of pieces reads back from its letters.
 - Saving one box's track changes no other's. A box gets its tick just by being finished, and keeps it.
 - A saved track that keeps the rules is loaded as it is. One that breaks them is cut back to the
   longest beginning that doesn't.
@@ -197,6 +198,17 @@ next, and through Undo and other tabs, is only tested.
 **Starting over.** No control starts a box over unless the player has said yes to a question, and the
 page has looked for another tab's change and found none. It's only tested that the look comes after
 the yes and finds such a change, and that the question is the right one and closes when it should.
+
+**Links.** The proofs are about the part after the `?`. That Copy link writes the track on the table,
+that the track that's read is the one that's laid, and the clipboard and the address are only tested.
+
+- Any track in any of the seven boxes reads back from its link with the same box and pieces, and is
+  marked unaided just if it was written so.
+- A link that's read gives the box that it names, a piece for every one of its letters, and a track
+  that keeps the rules. Otherwise it gives nothing.
+- A link's track is laid only if the page has looked and found the box's opening on the table, or else
+  the player has said yes and the page has found no change from another tab. Those two looks, when
+  they're made, and the question's words and closing are only tested.
 
 That a picked piece is on the table is checked on every pick, and it's proved to stay so.
 
@@ -214,16 +226,15 @@ That a picked piece is on the table is checked on every pick, and it's proved to
   with 0 to 36 pieces, took half a second in Chromium.
 - That only a change to a track replaces the one that's saved, and that a box whose saved letters
   can't be read opens as new.
-- The words for hints, repairs, refusals and the gap, and that a track reads back from its letters.
-  The lines for every set of up to three swaps on two short rows are read back, and must give the
-  track that those swaps make.
+- The words for hints, repairs, refusals and the gap. The lines for every set of up to three swaps on
+  two short rows are read back, and must give the track that those swaps make.
 - That a move in the strip moves the lifted piece or nothing, with the keys, a mouse and a finger.
 - That words on the table keep clear, and that stations' signs are whole. They're measured in
   Chromium, in one font.
 - That every box can be finished, and that the train fits under a bridge and calls at each station.
 - The page itself: its controls, figures, outlines, saving and layout. Undo, changing boxes, help,
-  stars and play in two tabs are compared with a model. The scenery has mostly been checked by eye,
-  and nobody has listened to the whistle.
+  stars, links and play in two tabs are compared with a model. A browser that won't copy is faked.
+  The scenery has mostly been checked by eye, and nobody has listened to the whistle.
 
 Run it all with `stet prove --thorough`, `stet test --thorough --scripts` and `slow/answers.sh`.
 
@@ -239,6 +250,7 @@ The page is in site/src.
 | motion, proofs/search | Why the search misses nothing. Only proofs use these |
 | answers, hint | Every finished railway of each box, and what a hint makes of them |
 | levels, progress, stars, ride | The seven boxes, what's saved, and the train's journey |
+| link | A track as an address's query |
 | bench, change, game, train, keys | The page's state |
 | scene/ | Solids for the landscape, track and train, a camera that turns them into paths, and room for words |
 | views/ | The markup and its styles |
@@ -248,7 +260,7 @@ finds them, in about a minute and 3.5 GB. **After changing a box or a rule, writ
 
     stet build tools/answers/main.stet && tmp/main > site/src/answers.txt
 
-The page uses Stet's look, icons, zoomable, sortable, undo, dialog, tooltips and shortcuts. It leaves
-out toasts, because a refusal's sentence has to stay for just as long as its outline on the table.
-It leaves out tabs, because choosing a box loads another game and clears Undo, which shouldn't
+The page uses Stet's look, icons, zoomable, sortable, undo, dialog, toasts, tooltips and shortcuts.
+A refusal isn't a toast, because its sentence has to stay for just as long as its outline on the table.
+The page leaves out tabs, because choosing a box loads another game and clears Undo, which shouldn't
 happen as the arrow keys pass over it.
