@@ -85,7 +85,6 @@ proof fn has_a_letter_each(pieces: [Piece]) {
   rest = pieces[..pieces.size - 1]
   has_a_letter_each(rest)
   prove spell(pieces) == spell(rest) + "{last.letter}"
-  utf8_chars_join(spell(rest), "{last.letter}")
 }
 
 // Reads letters that are written in the source.
