@@ -49,7 +49,11 @@ task open_link {
 }
 
 view Page() {
-  <div class="page light" class.opening-link={@is_opening_link} on.keydown={keys.press(event, strip.is_lifting)}>
+  <div
+    class="page light"
+    class.opening-link={@is_opening_link}
+    on.keydown={keys.press(event, strip.is_lifting)}
+  >
     <header class="masthead">
       <h1>"Close the Mountain Railway"</h1>
       <Shelf/>
