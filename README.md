@@ -128,8 +128,13 @@ lower ones. A ramp has the color of its higher end, as it does in the strip.
 
 ## What's proved
 
-These hold for every track in any box, including one that's loaded from storage. They say nothing of
-a call that panics, as one would if its numbers overflowed.
+The statements below hold for every track in any box, including one that's loaded from storage. All of
+the proofs have these limits:
+
+- They're about what one tab holds, and stop short of the browser's storage. If two tabs save at the
+  same moment, one's track, tick or star can be lost, as [REVIEWS.md](REVIEWS.md) shows.
+- They don't cover how anything is drawn or put into words.
+- They say nothing of a call that panics, as one would if its numbers overflowed.
 
 **Closure.** The proofs take each piece's shape as given.
 
@@ -140,17 +145,16 @@ a call that panics, as one would if its numbers overflowed.
 - The gap's three measures are the way back to the start, and are all zero just when the loose end
   is there.
 
-**Rules 2 to 5.** Distances are measured from nine points along each piece's middle, rounded to a
-millimeter. The proofs take those points as given.
+**Rules 2 to 5.** Distances are measured from nine points along each piece's center line, rounded to
+a millimeter. The proofs take those points as given.
 
 - No track uses more of any kind of piece than its box holds, or goes below the ground.
 - Pieces that come within 7 cm have two steps of headroom, apart from those that rule 2 lets off. On
   a closed track, the only pieces let off are those that share a joint. On any other, the last piece
-  may also touch the first, but then its middle is never more than 1 cm past the flag.
+  may also touch the first, but then its center line never runs more than 1 cm past the flag.
 - Track keeps 3 cm inside the table's edge, and 3 cm from peaks and stations. It also keeps 3 cm
   from a lake, unless both ends of the piece are a step up or more.
-- A track is refused just when it breaks one of those rules, and the reason that's given is true.
-  Putting that reason into words, with the right pieces' numbers, is only tested.
+- A track is refused just when it breaks one of those rules, and the reason that's found is true.
 - A station is passed just when a level piece at its height comes within 17 cm.
 - A track is finished just when it's closed, uses every piece and passes every station. Only a
   finished track gets a train's route, and that's made of its own pieces.
@@ -161,54 +165,59 @@ millimeter. The proofs take those points as given.
   all of the above holds.
 - If there's any such repair, one to three are offered. For a track that's already closed, only a
   repair that leaves fewer pieces and stations over counts.
-- No repair leaves fewer over than one that's offered, or leaves as many and has fewer swaps.
-- The repairs on offer are for the track on the table, in the open box. The proof stops at the
-  page's state, and doesn't cover how that's drawn.
+- Those on offer are the best. No other leaves fewer pieces and stations over, or leaves as many
+  with fewer swaps.
+- They're for the track on the table, in the open box. That Mend it lays the one that's showing is
+  only tested.
 - Two swaps are paired as a move only if they take out and add the same piece. If any two do, the
   earliest are paired. Putting the swaps into lines is only tested.
 
 **Hints.** These are about the list of a box's finished railways that comes with the page. That the
 list has them all, and nothing else, is only tested.
 
-- The hint in the page's state is for the track on the table, in the open box, and is never there
-  beside repairs. Asking gives one unless the railway is finished, and doesn't yet show a piece.
-- Its count is that of the listed railways that begin with the track. Its next piece leaves the most
-  of them, and is the first in the box that does.
-- It says to go back just when the count would be 0, and then keeps the longest beginning that has a
-  way. It mentions a repair just when some repair would finish the railway.
-- If all that's listed are finished railways, the next piece is on the way to one. No beginning of a
-  track that keeps the rules is refused. That Lay it and Go back do as the hint says is only tested.
+- A hint is for the track on the table, in the open box, and is never there beside repairs. Asking
+  gives one unless the railway is finished, and doesn't yet show a piece.
+- It counts the listed railways that begin with the track. Its next piece leaves the most of them,
+  and a tie goes to the piece that comes first in the box.
+- It says to go back just when the count would be 0, and keeps as many pieces as still leave a way.
+  Only such a hint mentions a repair, and it does so just when one would finish the railway.
+- If the list is right, the next piece leads on to a finished railway, and neither laying it nor going
+  back is refused. That Lay it and Go back do as the hint says is only tested.
 
-**Stars.** Each of these is proved of one part. That the page passes being helped from each to the
-next, and through Undo, links and other tabs, is only tested.
+**Stars.** That help never earns a star is proved only in the three parts below. It's only tested
+that help gets saved, and that it carries through Undo, links and other tabs.
 
-- Whenever the page's state has a hint, a repair or the lid showing, it's helped. Going on to another
-  track doesn't clear that, and a search that finds no repair doesn't set it.
+- A box is helped whenever a hint, a repair or the lid is showing. Changing its pieces doesn't clear
+  that, and a search that finds no repair doesn't set it.
 - Saving a track never clears any box's help. Starting over clears only its own box's, and saves the
   opening in place of its track.
-- A star is awarded just for a finished railway whose box isn't saved as helped, and none is removed.
+- A star is awarded just for a finished railway whose box isn't saved as helped. A tab never takes one
+  away from those that it knows of.
 
-**Saving.** The proofs stop short of the browser's storage.
+**Saving.**
 
 - Any row of pieces reads back from its letters.
-- Saving one box's track changes no other's. A box gets its tick just by being finished, and keeps it.
+- When a tab saves one box's track, it keeps every other track and every tick that it knows of. A box
+  gets its tick just by being finished.
 - A saved track that keeps the rules is loaded as it is. One that breaks them is cut back to the
   longest beginning that doesn't.
 
-**Starting over.** No control starts a box over unless the player has said yes to a question, and the
-page has looked for another tab's change and found none. It's only tested that the look comes after
-the yes and finds such a change, and that the question is the right one and closes when it should.
-
-**Links.** The proofs are about the part after the `?`. That Copy link writes the track on the table,
-that the track that's read is the one that's laid, and the clipboard and the address are only tested.
+**Links.** The proofs are about the part after the `?`. It's only tested that Copy link copies the
+track on the table, that a link's track is what's laid, in its own box and no other, and that anything
+else in the address is ignored.
 
 - Any track in any of the seven boxes reads back from its link with the same box and pieces, and is
   marked unaided just if it was written so.
-- A link that's read gives the box that it names, a piece for every one of its letters, and a track
-  that keeps the rules. Otherwise it gives nothing.
-- A link's track is laid only if the page has looked and found the box's opening on the table, or else
-  the player has said yes and the page has found no change from another tab. Those two looks, when
-  they're made, and the question's words and closing are only tested.
+- A link is read whole or not at all. It gives the box that it names, a piece for every letter, and a
+  track that keeps the rules.
+
+**Asking first.** It's proved that the page makes the checks below. It's only tested that they give
+the right answers and come at the right time, and that the question is the right one and closes when
+it should.
+
+- A box starts over only if the player has said yes, and a check has found no change from another tab.
+- A link's track is laid only on those same terms, or if a check has found the box's opening on the
+  table.
 
 That a picked piece is on the table is checked on every pick, and it's proved to stay so.
 
@@ -233,8 +242,9 @@ That a picked piece is on the table is checked on every pick, and it's proved to
   Chromium, in one font.
 - That every box can be finished, and that the train fits under a bridge and calls at each station.
 - The page itself: its controls, figures, outlines, saving and layout. Undo, changing boxes, help,
-  stars, links and play in two tabs are compared with a model. A browser that won't copy is faked.
-  The scenery has mostly been checked by eye, and nobody has listened to the whistle.
+  stars, links and play in two tabs are compared with a model, in which the tabs take turns. A
+  browser that won't copy is faked. The scenery has mostly been checked by eye, and nobody has
+  listened to the whistle.
 
 Run it all with `stet prove --thorough`, `stet test --thorough --scripts` and `slow/answers.sh`.
 
