@@ -62,3 +62,64 @@ I saw each of these. None is counted as a bug, but each could hurt a player.
   the track, the tick and the star. It kept them after 15 s, and after an ordinary quit.
 - **A save that can't be read opens every box as new.** I cut one short by hand. The stars stayed,
   and the old text was kept under another key, but the page offers no way to get it back.
+
+## 2027-01-08, again, at e4a2e00
+
+I played the built page in Chromium, and looked where the review above didn't. The code is the same,
+so that review's two bugs still stand. Phones were emulated, with touch.
+
+- **The hints' list.** A separate search of all seven boxes found the same 11,286 railways, and no
+  others.
+- **Repairs.** I compared the page with trying every three swaps, on about 300 tracks: random lines,
+  empty ones and closed but unfinished ones. It always offered the best, and as many as it should.
+  Mend it laid one of the best all 335 times.
+- **Random play.** Over 2,000 keys, clicks, taps and drags, with keys pressed during drags. Nothing
+  panicked, the save always matched the table, and help that showed was always saved as help.
+- **The rest.** Short and sideways screens, stations' signs on 213 tracks, picking on a zoomed table,
+  moving a piece by two taps, held keys, Back to a cached page, a hint with storage full, a second
+  tab during Start over's question, and two minutes of the train.
+
+### Bugs
+
+Both are small, and neither loses anything.
+
+**1. On a short screen, a change in the strip is refused with no reason in view.**
+
+- *Input.* On a first visit at 844 by 390, a phone on its side, open box 2. Scroll down to the strip,
+  pick piece 5 and press "Take out 5".
+- *Right answer.* The player sees "Piece 9 would dig into the ground." README.md says that a change
+  that breaks a rule "is refused whole, with the reason".
+- *What it did.* That sentence was 120 px above the top of the screen, and the page didn't scroll to
+  it. Only part of the red outline showed. At that size, the strip and the sentence never fit together.
+- An upright phone does it too, with a long track. At 390 by 664 or 360 by 640, open the link below,
+  scroll just far enough to see piece 35, and drag that to the front. It goes back, and the reason is
+  over 70 px above the screen. At 390 by 800 it's in view.
+
+      ?box=summit&track=SSULLsLLLULUsLLLLLRULLLDSSRDLLLLLDD
+
+**2. A screen reader is told that a refused move was made.** I read the page's live regions, and
+didn't listen to a real one.
+
+- *Input.* On a first visit, put the focus on piece 2's handle in box 1's strip. Press Space, Right
+  five times, and Space.
+- *Right answer.* The move is refused, so the page says that the ramp is back at 2 of 7, as it does
+  when a lift is canceled. At least, it doesn't say that the ramp is somewhere else.
+- *What it did.* The track stayed SULLSLL, but the page announced "Dropped Piece 2, ramp up, 7 of 7 in
+  Pieces." It also gave the alert "Piece 5 would be in the lake. Climb a step to bridge it." Neither
+  says that the ramp went back.
+
+### For the owner to decide
+
+I saw each of these, and count none as a bug.
+
+- **At 360 px wide, tapping a piece again to let go of it can take it out.** Picking one pushes the
+  strip down 59 px, and "Take out" lands where pieces 1 to 3 were. With `?box=spiral&track=SLLLUSL`,
+  two taps on piece 2's place, 0.7 s apart, gave SLLUSL. Undo is there for it.
+- **On a phone, Peek at the lid can count as help with nothing to see.** In box 2 at 390 by 664, the
+  whole outline is above the screen when the button is in view.
+- **Holding G stalls the page.** With 33 pieces in box 7 and no way to finish, holding it for 2 s kept
+  the page busy for nearly 6 s more.
+- **Pause carries over to other boxes.** Pause one train and finish another box, and its train stands
+  still until Run is pressed.
+- **Two stations' signs can touch.** At 390 by 800, `?box=summit&track=SsRSSRRRLRUsRLRRRDSR` puts
+  Snowline's over the corner of Base Camp's. Both can still be read.
