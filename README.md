@@ -9,15 +9,6 @@ climbs round it.
 
 It's written in Stet, whose pages are experimental. It has been tried only in Chromium.
 
-## Question for the owner
-
-- **Should a link's track be able to earn a star?** A link is to work as if you'd laid its track
-  yourself, but a railway that was built with help never earns a star. Otherwise you could peek,
-  finish, copy the link, start over and open it. So Copy link adds `&unaided=1` in a box that isn't
-  helped, and a link without that makes its box helped. A box that's begun on a phone can still earn
-  its star at a desk, but so does a friend who opens your unaided railway, or anyone who types the
-  mark. Counting every link as help would stop all three.
-
 ## Playing
 
 - Press a piece in the box to lay it at the loose end. Resting on one, or tabbing to it, shows where
@@ -110,6 +101,8 @@ link ends in `&unaided=1`. If the browser won't copy it, the page shows it, read
   first. The question behaves as Start over's does.
 - There's no telling how a track was built if its link isn't marked unaided, so laying it makes the
   box helped. A link that lays nothing doesn't, and no link clears being helped.
+- The mark is taken on trust, so that going from phone to desk doesn't cost the star. A friend who
+  opens your unaided railway can get one too, and so can anyone who types the mark.
 - A link with an unknown box or letter, with only one of `box` and `track`, or with a track that the
   box would refuse changes nothing, and the page says so until that's dismissed. Anything else in the
   address is ignored, and of a part that comes twice, the first counts.
