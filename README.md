@@ -79,6 +79,16 @@ comes into view.
   again, if it was, and Redo doesn't clear it.
 - A save from before there were stars has none, and each of its boxes with a saved track is helped.
 
+**Play in one box never loses another box's track, tick or star, or clears its help,** however many
+tabs are open, and however close in time they save.
+
+- If two tabs change the same box at the same instant, either track may be kept. It's kept with any
+  help that it had, and a tick or a star that either tab earned stays.
+- A save from an older page opens with all that it holds. If a tab still has such a page open, its
+  play counts here too, but it doesn't see the tracks or the help that newer tabs have saved.
+- If the browser can't save, the page says so and play goes on. Once there's room, a tick or a star is
+  saved with the next change, and a track or help with the next change to its own box.
+
 **A move in the strip moves the piece that was lifted, or nothing.** While a piece is lifted, by keys
 or by dragging, the keys that lay, take back, undo or redo do nothing. If the track changes in any
 other way, as by a button, another box or another tab, the lift is called off.
@@ -124,8 +134,7 @@ lower ones. A ramp has the color of its higher end, as it does in the strip.
 The statements below hold for every track in any box, including one that's loaded from storage. All of
 the proofs have these limits:
 
-- They're about what one tab holds, and stop short of the browser's storage. If two tabs save at the
-  same moment, one's track, tick or star can be lost, as [REVIEWS.md](REVIEWS.md) shows.
+- They're about what one tab holds, and stop short of the browser's storage.
 - They don't cover how anything is drawn or put into words.
 - They say nothing of a call that panics, as one would if its numbers overflowed.
 
@@ -187,11 +196,17 @@ that help gets saved, and that it carries through Undo, links and other tabs.
 - A star is awarded just for a finished railway whose box isn't saved as helped. A tab never takes one
   away from those that it knows of.
 
-**Saving.**
+**Saving.** A box is saved in four parts: its track, its help, its tick and its star. That each has a
+key of its own, and that only the changed ones are written, is only tested.
 
 - Any row of pieces reads back from its letters.
 - When a tab saves one box's track, it keeps every other track and every tick that it knows of. A box
   gets its tick just by being finished.
+- A box's track, help and tick read back from its parts, and reading those changes no other box. A
+  box whose track and help haven't changed leaves those two parts as they were.
+- Getting help leaves the track's part as it was. That part records the help that its track had, and
+  a box counts as helped if either of the two parts says so.
+- An older save's track, help and tick stand until the box is played again.
 - A saved track that keeps the rules is loaded as it is. One that breaks them is cut back to the
   longest beginning that doesn't.
 
@@ -228,6 +243,8 @@ That a picked piece is on the table is checked on every pick, and it's proved to
   with 0 to 36 pieces, took half a second in Chromium.
 - That only a change to a track replaces the one that's saved, and that a box whose saved letters
   can't be read opens as new.
+- That tabs which save at the same instant keep each other's work. Two tabs' writes are put together
+  in every way that they could land, and a script opens seven links at once in Chromium.
 - The words for hints, repairs, refusals and the gap. The lines for every set of up to three swaps on
   two short rows are read back, and must give the track that those swaps make.
 - That a move in the strip moves the lifted piece or nothing, with the keys, a mouse and a finger.
@@ -252,7 +269,8 @@ The page is in site/src.
 | swap, search, repair | The search for repairs |
 | motion, proofs/search | Why the search misses nothing. Only proofs use these |
 | answers, hint | Every finished railway of each box, and what a hint makes of them |
-| levels, progress, stars, ride | The seven boxes, what's saved, and the train's journey |
+| levels, progress, stars, ride | The seven boxes, what's remembered, and the train's journey |
+| saved_box, saves | The parts that a box is saved in, and their keys in the browser's storage |
 | link | A track as an address's query |
 | bench, change, game, train, keys | The page's state |
 | scene/ | Solids for the landscape, track and train, a camera that turns them into paths, and room for words |
@@ -265,5 +283,6 @@ finds them, in about a minute and 3.5 GB. **After changing a box or a rule, writ
 
 The page uses Stet's look, icons, zoomable, sortable, undo, dialog, toasts, tooltips and shortcuts.
 A refusal isn't a toast, because its sentence has to stay for just as long as its outline on the table.
-The page leaves out tabs, because choosing a box loads another game and clears Undo, which shouldn't
+Saves are storage's slots and not its records, since a tab has to read another's latest save without
+waiting. The page leaves out tabs, because choosing a box loads another game and clears Undo, which shouldn't
 happen as the arrow keys pass over it.

@@ -95,6 +95,10 @@ function readOpenBox() {
   };
 }
 
+function canUndo() {
+  return [...document.querySelectorAll("button:enabled")].some((it) => it.textContent == "Undo");
+}
+
 function expected({ number, track, unaided, finished }) {
   const standing = !finished ? "" : unaided ? "finished unaided" : "finished";
   return { number, track, standing, isHelped: !unaided };
@@ -110,6 +114,7 @@ async function openAll(links) {
   const later = await openTab(browserContextId, "");
   for (const [i, link] of links.entries()) {
     assert.deepEqual(await tabs[i](readOpenBox), expected(link));
+    assert.ok(await tabs[i](canUndo));
     await later((number) => document.querySelectorAll(".shelf button")[number - 1].click(), link.number);
     assert.deepEqual(await later(readOpenBox), expected(link));
   }

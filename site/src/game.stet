@@ -1,5 +1,4 @@
 // The game in progress: the open box, its track, and the ways to change them.
-import storage
 import extra/undo
 import widgets/dialog
 import ./bench { Bench, Cursor, Refusal }
@@ -8,20 +7,17 @@ import ./level { Level }
 import ./link { Link }
 import ./pieces { Piece }
 import ./progress { Progress, opening }
-import ./stars { Stars }
+import ./saves
 import ./track { Track, build }
 
-live saved = storage.slot("mountain-railway", Progress {}, on.outside_change: follow_other_tab())
-pub live finished_boxes = @saved.value.finished
-
-// These are kept apart, or a tab that still has the older page open would drop them as it saved.
-live saved_stars = storage.slot("mountain-railway-stars", Stars())
-pub live starred_boxes = @saved_stars.value
+live saved = saves.store(on.news: follow_other_tab())
+pub live finished_boxes = @saved.progress.finished
+pub live starred_boxes = @saved.stars
 
 // A track to undo or redo. If it had help, that comes back with it.
 pub data Step { track: Track, had_help: Bool }
 
-var current = saved_bench(@saved.value, @saved.value.open_level())
+var current = saved_bench(@saved.progress, @saved.progress.open_level())
 pub var history = undo.History<Step>.new()
 
 pub live railway = @current.track
@@ -52,12 +48,12 @@ fn saved_bench(progress: Progress, level: Level) -> Bench {
 pub fn open_box(level: Level) {
   if level.id == @railway.level.id { return }
   @saved.change(progress => progress.open_box = level.id)
-  load(saved_bench(@saved.value, level))
+  load(saved_bench(@saved.progress, level))
 }
 
 // If this tab kept its own track and history, its next change would erase the other tab's work.
 fn follow_other_tab() {
-  theirs = saved_bench(@saved.value, @railway.level)
+  theirs = saved_bench(@saved.progress, @railway.level)
   has_started_over = @is_helped and not theirs.is_helped
   if theirs.track.pieces != @railway.pieces or has_started_over {
     load(theirs)
@@ -89,9 +85,8 @@ fn change_to(track: Track) {
   next = @current.followed_by(track)
   @saved.change(progress => progress.record(track, next.is_helped))
   @current = next
-  newest = copy @saved.value
-  if newest.is_helped(track.level.id) { @current.count_as_helped() }
-  if track.is_finished() { @saved_stars.change(earned => earned.award(track, newest)) }
+  if @saved.progress.is_helped(track.level.id) { @current.count_as_helped() }
+  if track.is_finished() { @saved.award_star(track) }
 }
 
 fn this_step() -> Step { Step { track: @railway, had_help: @is_helped } }

@@ -1,38 +1,61 @@
 import json
 import test_tabs { BrowserTab, css, open_blank_tab }
 import url
+import ./levels
 import ./pieces { Piece, row, spell }
 import ./progress { Progress }
+import ./saved_box { Line, SavedBox }
 import ./views/tray { label }
 
-fn saved_text(box: Str, letters: Str) -> Text {
+// Opens the page as if an older one had been left with this track in this box.
+pub fn open_saved(box: Str, letters: Str) -> BrowserTab {
   var progress = Progress { open_box: box }
   progress.tracks[box] = letters
-  json.encode(progress)
-}
-
-// Opens the page as if it had been left with this track in this box.
-pub fn open_saved(box: Str, letters: Str) -> BrowserTab {
   tab = open_blank_tab()
-  tab.store(:local, "mountain-railway", saved_text(box, letters))
+  tab.store(:local, "mountain-railway", json.encode(progress))
   tab.visit("/")
   tab
 }
 
 // Saves a track as another tab would, in the moment before this one hears of it.
 pub fn save_unheard(tab: BrowserTab, box: Str, letters: Str) {
-  tab.store(:local, "mountain-railway", saved_text(box, letters), is_heard: false)
+  change_unheard(tab, progress => progress.tracks[box] = letters)
 }
 
-// Changes what's saved in any way, in the moment before this tab hears of it.
+// Changes any box's track or help, in the moment before this tab hears of it.
 pub fn change_unheard(tab: BrowserTab, change: fn(edit Progress)) {
   var progress = saved_progress(tab)
   change(edit progress)
-  tab.store(:local, "mountain-railway", json.encode(progress), is_heard: false)
+  for level in levels.all {
+    var saved = saved_box(tab, level.id)
+    saved.keep(progress, older_save(tab))
+    for (part, text) in [("line", json.encode(saved.line)), ("help", "{saved.has_had_help}")] {
+      tab.store(:local, "mountain-railway/{level.id}/{part}", text, is_heard: false)
+    }
+  }
+}
+
+fn older_save(tab: BrowserTab) -> Progress {
+  json.decode<Progress>(tab.stored(:local, "mountain-railway") else return Progress {})
+}
+
+fn saved_box(tab: BrowserTab, box: Str) -> SavedBox {
+  SavedBox {
+    box,
+    line: json.decode<Line?>(tab.stored(:local, "mountain-railway/{box}/line") else "null"),
+    has_had_help: tab.stored(:local, "mountain-railway/{box}/help") == "true",
+    has_tick: tab.stored(:local, "mountain-railway/{box}/tick") == "true",
+  }
 }
 
 pub fn saved_progress(tab: BrowserTab) -> Progress {
-  json.decode<Progress>(tab.stored(:local, "mountain-railway") else return Progress {})
+  var progress = older_save(tab)
+  if tab.stored(:local, "mountain-railway/open-box") is some(text) {
+    progress.open_box = json.decode<Text>(text)
+  }
+
+  for level in levels.all { saved_box(tab, level.id).lay_over(edit progress) }
+  progress
 }
 
 pub fn saved_line(tab: BrowserTab, box: Str) -> Text? {

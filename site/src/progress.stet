@@ -5,7 +5,8 @@ import ./levels
 import ./pieces { parse, spell }
 import ./track { Track, build }
 
-// Boxes are named by their ids, and a track is kept as its letters.
+// Boxes are named by their ids, and a track is kept as its letters. Older pages saved this whole,
+// and saved_box.stet now splits it up.
 pub data Progress {
   open_box: Text = "",
   tracks: Map<Text, Text> = Map(),

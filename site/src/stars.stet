@@ -14,6 +14,13 @@ pub Stars is Json
 pub fn Stars.new() -> Stars { Stars {} }
 pub fn Stars.has(self, box: Str) -> Bool { @boxes.has(box) }
 
+// Adds the stars that are saved with their boxes.
+pub fn Stars.and_saved(self, starred: [Text]) -> Stars {
+  claim every id: Text { result.has(id) == (@has(id) or starred.has(id)) }
+
+  Stars { boxes: @boxes + starred }
+}
+
 pub fn Stars.award(edit self, track: Track, progress: Progress) {
   claim every id: Text {
     @boxes.has(id)

@@ -1,5 +1,5 @@
 import test_tabs { css, open_tab, wait }
-import ../page_helpers { lay, line, open_saved, saved_line, start_over }
+import ../page_helpers { lay, line, open_saved, save_unheard, saved_line, start_over }
 
 with test_tabs
 
@@ -86,7 +86,12 @@ test "an undo and a redo are saved too" {
 
 test "opening a box doesn't erase a track that this tab hasn't heard of yet" {
   tab = open_tab("/")
-  tab.store(:local, "mountain-railway", `{"tracks":{"summit":"SSULL"}}`, is_heard: false)
+  if each(true, false) {
+    save_unheard(tab, "summit", "SSULL")
+  } else {
+    tab.store(:local, "mountain-railway", `{"tracks":{"summit":"SSULL"}}`, is_heard: false)
+  }
+
   tab.click("Box 7: The Summit Line")
   expect saved_line(tab, "summit") == "SSULL" and line(tab) == "SSULL"
 }
