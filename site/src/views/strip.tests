@@ -1,4 +1,4 @@
-import test_tabs { css, open_tab }
+import test_tabs { css, open_blank_tab, open_tab, wait }
 import ../page_helpers { lay, line, spares }
 
 with test_tabs
@@ -110,4 +110,23 @@ test "a refusal calls a piece by the number that it has on the table" {
   // It's the straight that would get wet, and piece 4 is a curve.
   expect tab.texts(css(".refusal p"))
     == ["Piece 5 would be in the lake. Climb a step to bridge it."]
+}
+
+test "on a phone, tapping the same spot twice picks a piece and lets go of it" {
+  tab = open_blank_tab()
+  tab.add_touch_screen()
+  tab.resize(each(320, 360, 390), 640)
+  tab.visit("/?box=spiral&track=SLLLUSL")
+  tab.scroll_by(css("h1"), 0.0, 200.0)
+  wait(1s)
+  places = tab.bounding_boxes(css(".link-piece"))
+  strip = tab.bounding_box(css(".strip"))
+  for picked in ["2", ""] {
+    tab.finger_down(css(".strip"), places[1].x - strip.x + 15.0, places[1].y - strip.y + 15.0)
+    tab.finger_up()
+    wait(700ms)
+    expect tab.texts(css(".link-piece[aria-pressed=true]")).join("") == picked
+    expect line(tab) == "SLLLUSL"
+    expect tab.bounding_boxes(css(".link-piece")) == places
+  }
 }
