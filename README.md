@@ -89,6 +89,9 @@ tabs are open, and however close in time they save.
 - If the browser can't save, the page says so and play goes on. Once there's room, a tick or a star is
   saved with the next change, and a track or help with the next change to its own box.
 
+**Picking a piece, or letting go of it, leaves every piece of the strip where it is** on the screen, at
+any width from 320 px.
+
 **A move in the strip moves the piece that was lifted, or nothing.** While a piece is lifted, by keys
 or by dragging, the keys that lay, take back, undo or redo do nothing. If the track changes in any
 other way, as by a button, another box or another tab, the lift is called off.

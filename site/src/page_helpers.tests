@@ -1,5 +1,5 @@
 import json
-import test_tabs { BrowserTab, css, open_blank_tab }
+import test_tabs { BoundingBox, BrowserTab, css, open_blank_tab }
 import url
 import ./levels
 import ./pieces { Piece, row, spell }
@@ -88,4 +88,9 @@ pub fn copy_link(tab: BrowserTab) -> Text {
   copied = tab.copied() else panic("nothing was copied")
   site = url.resolve(copied, "/") else panic("a link has to name its site")
   copied[site.size - 1..]
+}
+
+pub fn is_inside(inner: BoundingBox, outer: BoundingBox) -> Bool {
+  outer.x <= inner.x and inner.x + inner.width <= outer.x + outer.width
+    and outer.y <= inner.y and inner.y + inner.height <= outer.y + outer.height
 }

@@ -1,14 +1,20 @@
 .strip { grid-area: strip; min-height: 6.4rem; }
 
+/* Its height doesn't depend on what it says, or picking a piece would move them all. */
 .caption {
   display: flex;
-  flex-wrap: wrap;
   align-items: center;
   gap: 0.2rem 0.6rem;
-  min-height: 2.2rem;
+  height: 2.25rem;
   margin-bottom: 0.25rem;
   font-size: 0.85rem;
   color: #5f5443;
+}
+
+@media (max-width: 44rem) {
+  .caption { display: grid; grid-template-columns: auto 1fr; place-items: center start; align-content: center; column-gap: 0.4rem; height: 3.6rem; }
+  .caption p { grid-column: span 2; line-height: 1.25; }
+  .caption button { padding-inline: min(0.6rem, 1.6vw); font-size: min(0.8rem, 3.5vw); }
 }
 
 .link-piece {

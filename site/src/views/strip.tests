@@ -1,5 +1,5 @@
-import test_tabs { css, open_blank_tab, open_tab, wait }
-import ../page_helpers { lay, line, open_saved, spares }
+import test_tabs { BrowserTab, css, open_blank_tab, open_tab, wait }
+import ../page_helpers { is_inside, lay, line, spares }
 
 with test_tabs
 
@@ -131,20 +131,28 @@ test "on a phone, tapping the same spot twice picks a piece and lets go of it" {
   }
 }
 
+fn caption_fits(tab: BrowserTab) -> Bool {
+  room = tab.bounding_box(css(".caption"))
+  tab.bounding_boxes(css(".caption *")).all(it => is_inside(it, room))
+}
+
 // Numbers of one digit and of two take different room, so they'd wrap at different widths.
 test "at any width, no way of picking a piece or letting go moves the strip" {
   set_time_limit(120s)
-  tab = open_saved("summit", "SSULLsLLLULUsLLLLLRULLLDSSRDLLLLLDD")
+  tab = open_blank_tab()
+  if each(true, false) { tab.add_touch_screen() }
+  tab.visit("/?box=summit&track=SSULLsLLLULUsLLLLLRULLLDSSRDLLLLLDD")
   widths: List<Int> = each(
     List.filled_by(8, i => 320 + 8 * i),
     [390, 412, 430, 480, 520, 540, 560, 580],
-    [640, 844, 1024, 1025, 1280, 1920],
+    [640, 704, 705, 844, 1024, 1025, 1280, 1920],
   )
   for width in widths {
     tab.resize(width, 1200)
     places = tab.bounding_boxes(css(".link-piece"))
     for step in [css("#piece-1"), css("#piece-28"), "before 28", "at the end", css("#handle-35")] {
       tab.click(step)
+      expect caption_fits(tab)
       expect (width, step, tab.bounding_boxes(css(".link-piece")) == places) == (width, step, true)
     }
 
