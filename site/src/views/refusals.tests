@@ -1,8 +1,8 @@
 // Tries each kind of change all along a line. A model keeps a name on each piece as it's moved
 // about, so it knows which ones a refusal should blame.
-import test_tabs { BrowserTab, css }
+import test_tabs { BoundingBox, BrowserTab, css, open_tab, wait }
 import ../levels
-import ../page_helpers { open_saved }
+import ../page_helpers { is_inside, line, open_saved }
 import ../pieces { Piece, row }
 import ../track { Fault, build }
 
@@ -65,4 +65,38 @@ test "whatever the change, a refusal blames the pieces that are at fault" {
   }
 
   expect refusals >= 3
+}
+
+const longest_line = "SSULLsLLLULUsLLLLLRULLLDSSRDLLLLLDD"
+
+fn shows_whole_reason(tab: BrowserTab, width: Int, height: Int) -> Bool {
+  screen = BoundingBox { x: 0.0, y: 0.0, width: F64(width), height: F64(height) }
+  is_inside(tab.bounding_box(css(".refusal p")), screen)
+}
+
+// Scrolls down from the top, just far enough to see all of the target.
+fn scroll_to_see(tab: BrowserTab, target: Str, height: Int) {
+  place = tab.bounding_box(target)
+  tab.scroll_by(css("h1"), 0.0, place.y + place.height - F64(height) + 1.0)
+  wait(1s)
+}
+
+test "on a phone on its side, the reason for not taking a piece out is on the screen" {
+  tab = open_tab("/")
+  tab.resize(844, 390)
+  tab.click("Box 2: The Last Gap")
+  scroll_to_see(tab, css(".strip"), 390)
+  for target in [css("#piece-5"), "Take out 5"] { tab.click(target) }
+  expect line(tab) == "SLLLUUSDDLLLLLRRLRLL"
+  expect tab.is_visible("Piece 9 would dig into the ground.") and shows_whole_reason(tab, 844, 390)
+}
+
+test "on an upright phone, the reason for not moving a piece is on the screen" {
+  (width, height) = each((390, 664), (360, 640))
+  tab = open_tab("/?box=summit&track={longest_line}")
+  tab.resize(width, height)
+  scroll_to_see(tab, css("#piece-35"), height)
+  tab.drag(css("#piece-35"), css("#piece-1"))
+  expect line(tab) == longest_line and tab.is_visible("Piece 35 would dig into the ground.")
+  expect shows_whole_reason(tab, width, height)
 }
