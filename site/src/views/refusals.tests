@@ -100,3 +100,22 @@ test "on an upright phone, the reason for not moving a piece is on the screen" {
   expect line(tab) == longest_line and tab.is_visible("Piece 35 would dig into the ground.")
   expect shows_whole_reason(tab, width, height)
 }
+
+// Box 2's note takes the most room above the table, and a crossing's reason is the longest.
+test "on any screen, scrolled anywhere, the whole reason for a refusal is in view" {
+  set_time_limit(120s)
+  tab = open_saved("last-gap", "SSLLLLLL")
+  width = each(320, 390, 844, 1025, 1920)
+  for height in [390, 700] {
+    tab.resize(width, height)
+    for distance in [-5000.0, 150.0, 250.0, 300.0, 5000.0] {
+      tab.press("escape")
+      tab.point_at(css(".page"), 2.0, 200.0 - tab.bounding_box(css(".page")).y)
+      tab.scroll_by(css(".page"), 0.0, distance)
+      wait(1s)
+      tab.press("l")
+      expect tab.has_text(css(".refusal p"), "A crossing needs 2 steps of headroom.")
+      expect shows_whole_reason(tab, width, height)
+    }
+  }
+}
