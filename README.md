@@ -41,7 +41,8 @@ radius is 20 cm. A ramp climbs one step. Curves and ramps can be laid either way
    above a lake. Trees move out of its way.
 
 A change that breaks a rule is refused whole, with the reason, which calls pieces by the numbers that
-they have on the table.
+they have on the table. The whole reason is in view without scrolling, on any screen from 320 px wide
+and 390 px high.
 
 A swap adds, exchanges, flips or removes one piece, so moving a piece takes two. The page offers up
 to three repairs. They're the ones that leave the fewest pieces and stations over, and of those, the

@@ -35,9 +35,14 @@
 
 .viewpoint [type="range"] { width: 7rem; }
 
+/* It lies over the top of the table, and stays on the screen when that's scrolled away. */
 .refusal {
-  position: absolute;
-  inset: 0.6rem 0.6rem auto;
+  grid-area: stage / stage / -1;
+  align-self: start;
+  position: sticky;
+  top: 0;
+  z-index: 10;
+  padding: 0.6rem 0.6rem 0;
   display: grid;
   justify-items: center;
   pointer-events: none;

@@ -114,10 +114,10 @@ pub view Stage() {
         <input type="checkbox" role="switch" checked={edit @is_from_above}/>"From above"
       </label>
     </div>
-    <div class="refusal" role="alert">
-      if game.refusal is some(refusal) { <p>{explain(refusal.change, refusal.fault)}</p> }
-    </div>
   </section>
+  <div class="refusal" role="alert">
+    if game.refusal is some(refusal) { <p>{explain(refusal.change, refusal.fault)}</p> }
+  </div>
 }
 
 view Markers() {
