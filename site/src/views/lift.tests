@@ -176,3 +176,20 @@ test "a piece that's lifted can still be dropped after asking for a hint" {
   drop(tab, :space)
   expect line(tab) == "SULLLSL{last}" and tab.count(css(".advice")) == 0
 }
+
+test "a piece that's lifted can still be dropped after asking for a repair" {
+  (name, expected) = each(
+    ("Piece 10, left curve", "SLLLUUSDDLLLLLRRLRLL"),
+    ("Piece 7, straight", "SLLLUUDSDLLLLLRRLRLL"),
+  )
+  tab = open_tab("/")
+  tab.click("Box 2: The Last Gap")
+  tab.press_in("Move {name}", "space")
+  for key in ["right", "f"] { tab.press(key) }
+  expect tab.is_visible("Mend it") and tab.is_visible("Start over to try for a star.")
+  expect tab.count(css(".lifted")) == 1
+  tab.press("space")
+  expect line(tab) == expected and tab.count(css(".lifted")) == 0
+  tab.press("f")
+  expect tab.is_focused("Mend it")
+}
