@@ -1,5 +1,6 @@
 // What happens to a piece that's lifted in the strip, while other things go on.
 import test_tabs { BrowserTab, css, open_tab, wait }
+import ../keys
 import ../page_helpers { lay, line, save_unheard, saved_line }
 
 with test_tabs
@@ -192,4 +193,19 @@ test "a piece that's lifted can still be dropped after asking for a repair" {
   expect line(tab) == expected and tab.count(css(".lifted")) == 0
   tab.press("f")
   expect tab.is_focused("Mend it")
+}
+
+// These three lines get a hint that goes on, one that goes back, and repairs.
+test "no shortcut but Escape takes the keys from a lifted piece" {
+  set_time_limit(120s)
+  tab = open_tab("/")
+  letters = each("SULLSLL", "SULLSLLU", "SULLSLLSDLLS")
+  lay(tab, letters[7..])
+  lift(tab, each(Grip.space, Grip.mouse))
+  focused = tab.name_of(css(":focus"))
+  for command in keys.commands + keys.commands.reversed() {
+    if command.id == :let_go { continue }
+    tab.press(command.keys.replace("mod", "ctrl"))
+    expect tab.name_of(css(":focus")) == focused and tab.count(css(".lifted")) == 1
+  }
 }
