@@ -94,8 +94,9 @@ tabs are open, and however close in time they save.
 any width from 320 px.
 
 **A move in the strip moves the piece that was lifted, or nothing.** While a piece is lifted, by keys
-or by dragging, the keys that lay, take back, undo or redo do nothing. If the track changes in any
-other way, as by a button, another box or another tab, the lift is called off.
+or by dragging, the keys that lay, take back, undo or redo do nothing. G, F and P show their help, but
+the piece keeps the keys. If the track changes in any other way, as by a button, another box or another
+tab, the lift is called off.
 
 **Start over never takes away a track that the player hasn't agreed to lose.** It asks first. "Keep
 my track" has the focus, Escape does the same, and neither changes anything. The game's keys do

@@ -32,7 +32,12 @@ pub fn press(event: KeyEvent, is_lifting: Bool) {
     :undo => game.undo_change()
     :redo => game.redo_change()
     :hint => game.get_hint()
-    :find_repair => game.find_repairs()
+    :find_repair => {
+      game.find_repairs()
+
+      // The repair may be showing already, from when a piece was lifted.
+      if game.shown_repair is not none and not is_lifting { Window.focus("mend") }
+    }
     :peek => game.toggle_lid()
     :let_go => game.move_cursor(:at_end)
   }

@@ -209,3 +209,13 @@ test "no shortcut but Escape takes the keys from a lifted piece" {
     expect tab.name_of(css(":focus")) == focused and tab.count(css(".lifted")) == 1
   }
 }
+
+test "a repair that came during a lift gets the focus from the next F, and not from the cancel" {
+  tab = open_tab("/")
+  lay(tab, "SDLLS")
+  lift(tab, :space)
+  for key in ["f", "escape"] { tab.press(key) }
+  expect tab.is_focused(handle) and tab.is_visible("Mend it")
+  tab.press("f")
+  expect tab.is_focused("Mend it")
+}

@@ -61,6 +61,8 @@ fn nothing_found() -> Str {
 }
 
 view Suggestion(repair: Repair) {
+  // As with a hint, a lifted piece keeps the focus.
+  var takes_focus = not strip.is_lifting
   live count = game.repairs?.size else 0
   live lines = instructions(repair.swaps, game.railway.pieces)
 
@@ -76,7 +78,7 @@ view Suggestion(repair: Repair) {
     }
     <p>{outcome(repair.mended)}</p>
     <div class="choices">
-      <button class="primary small" autofocus on.click={game.mend()}>"Mend it"</button>
+      <button id="mend" class="primary small" autofocus={@takes_focus} on.click={game.mend()}>"Mend it"</button>
       if @count > 1 {
         <button class="small" on.click={game.show_next_repair()}>"Another"</button>
       }
