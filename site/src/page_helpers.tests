@@ -94,3 +94,8 @@ pub fn is_inside(inner: BoundingBox, outer: BoundingBox) -> Bool {
   outer.x <= inner.x and inner.x + inner.width <= outer.x + outer.width
     and outer.y <= inner.y and inner.y + inner.height <= outer.y + outer.height
 }
+
+// What a screen reader was last told about a move or a refusal.
+pub fn announced(tab: BrowserTab) -> Text {
+  tab.texts(css("[aria-live=assertive], [role=alert]")).filter(it => it != "").join(" | ")
+}

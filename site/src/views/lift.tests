@@ -1,7 +1,7 @@
 // What happens to a piece that's lifted in the strip, while other things go on.
 import test_tabs { BrowserTab, css, open_tab, wait }
 import ../keys
-import ../page_helpers { lay, line, save_unheard, saved_line }
+import ../page_helpers { announced, lay, line, save_unheard, saved_line }
 
 with test_tabs
 
@@ -218,4 +218,25 @@ test "a repair that came during a lift gets the focus from the next F, and not f
   expect tab.is_focused(handle) and tab.is_visible("Mend it")
   tab.press("f")
   expect tab.is_focused("Mend it")
+}
+
+test "a refused move is announced with its reason, and the next move as a drop" {
+  tab = open_tab("/")
+  tab.press_in("Move Piece 2, ramp up", "space")
+  for key in ["right", "right", "right", "right", "right", "space"] { tab.press(key) }
+  expect line(tab) == "SULLSLL" and tab.is_focused("Move Piece 2, ramp up")
+  expect announced(tab).contains("Piece 5 would be in the lake. Climb a step to bridge it.")
+  expect announced(tab).contains("Piece 2, ramp up is back at 2 of 7")
+  expect not announced(tab).contains("7 of 7")
+  lift(tab, :space)
+  drop(tab, :space)
+  expect line(tab) == "SULLLSL" and announced(tab) == "Dropped Piece 5, straight, 6 of 7 in Pieces."
+}
+
+test "a lift that another tab calls off is announced as that" {
+  tab = open_tab("/")
+  lift(tab, :space)
+  open_tab("/").click("Take back")
+  wait(1s)
+  expect announced(tab) == "The track changed, so the move was called off."
 }

@@ -2,7 +2,7 @@
 // about, so it knows which ones a refusal should blame.
 import test_tabs { BoundingBox, BrowserTab, css, open_tab, wait }
 import ../levels
-import ../page_helpers { is_inside, line, open_saved }
+import ../page_helpers { announced, is_inside, line, open_saved }
 import ../pieces { Piece, row }
 import ../track { Fault, build }
 
@@ -98,7 +98,7 @@ test "on an upright phone, the reason for not moving a piece is on the screen" {
   scroll_to_see(tab, css("#piece-35"), height)
   tab.drag(css("#piece-35"), css("#piece-1"))
   expect line(tab) == longest_line and tab.is_visible("Piece 35 would dig into the ground.")
-  expect shows_whole_reason(tab, width, height)
+  expect shows_whole_reason(tab, width, height) and not announced(tab).contains("1 of 35")
 }
 
 // Box 2's note takes the most room above the table, and a crossing's reason is the longest.
