@@ -40,22 +40,23 @@ fn open_with_history() -> BrowserTab {
   tab
 }
 
-// Holds piece 5 where dropping it would make it piece 6.
-fn lift(tab: BrowserTab, grip: Grip) {
+// Holds piece 5 where dropping it would make it piece 6, or else piece 4.
+fn lift(tab: BrowserTab, grip: Grip, goes_back: Bool = false) {
+  (neighbor, x) = if goes_back { (css("#piece-4"), 5.0) } else { (css("#piece-6"), 25.0) }
   match grip {
     :space | :click => {
       if grip == :space { tab.press_in(handle, "space") } else { tab.click(handle) }
-      tab.press("right")
+      tab.press(if goes_back { "left" } else { "right" })
     }
     :mouse => {
       tab.point_at(straight, 15.0, 15.0)
       tab.pointer_down()
-      tab.point_at("Piece 6, left curve", 25.0, 15.0)
+      tab.point_at(neighbor, x, 15.0)
     }
     :finger => {
       tab.finger_down(straight, 15.0, 15.0)
       wait(1s)
-      tab.finger_move("Piece 6, left curve", 25.0, 15.0)
+      tab.finger_move(neighbor, x, 15.0)
     }
   }
 
@@ -238,5 +239,49 @@ test "a lift that another tab calls off is announced as that" {
   lift(tab, :space)
   open_tab("/").click("Take back")
   wait(1s)
-  expect announced(tab) == "The track changed, so the move was called off."
+  expect announced(tab) == called_off
+}
+
+type Ending = dropped | refused | canceled | track_changed | piece_gone | change_unheard
+
+const called_off = "The track changed, so the move was called off."
+
+// The track that's left, and what the strip announces.
+table outcome(ending: Ending) -> (Str, Str) {
+  :dropped        => ("SULLLSLS", "Dropped Piece 5, straight, 6 of 8 in Pieces.")
+  :refused        => ("SULLSLLS", "Piece 4 would knock a station over. Piece 5, straight is back at 5 of 8.")
+  :canceled       => ("SULLSLLS", "Canceled. Piece 5, straight is back at 5 of 8 in Pieces.")
+  :track_changed  => ("SULLSLL", called_off)
+  :piece_gone     => ("SU", called_off)
+  :change_unheard => ("ULLSLLS", called_off)
+}
+
+fn end_move(tab: BrowserTab, grip: Grip, ending: Ending) {
+  match ending {
+    :dropped | :refused => {}
+    :canceled => tab.press("escape")
+    :track_changed => open_tab("/").press("backspace")
+    :piece_gone => open_tab("/?box=first-climb&track=SU").click("Replace")
+    :change_unheard => save_unheard(tab, "first-climb", "ULLSLLS")
+  }
+
+  wait(100ms)
+  if grip is :mouse | :finger or tab.count(css(".lifted")) == 1 { drop(tab, grip) }
+  wait(100ms)
+}
+
+fn strip_news(tab: BrowserTab) -> Text { tab.texts(css(".strip [aria-live]")).join("") }
+
+test "however a move ends, the strip says truly how, and nothing else on the way" {
+  set_time_limit(120s)
+  (tab, grip) = (open_with_history(), Grip.all[each(0..Grip.all.size)])
+  ending = Ending.all[each(0..Ending.all.size)]
+  (letters, news) = outcome(ending)
+  lift(tab, grip, goes_back: ending == :refused)
+  aiming = strip_news(tab)
+  always(
+    () => strip_news(tab) == aiming or strip_news(tab) == news,
+    () => end_move(tab, grip, ending),
+  )
+  expect line(tab) == letters and strip_news(tab) == news
 }
