@@ -96,7 +96,8 @@ any width from 320 px.
 **A move in the strip moves the piece that was lifted, or nothing.** While a piece is lifted, by keys
 or by dragging, the keys that lay, take back, undo or redo do nothing. G, F and P show their help, but
 the piece keeps the keys. If the track changes in any other way, as by a button, another box or another
-tab, the lift is called off.
+tab, the lift is called off. A screen reader is told which it was: where the piece was dropped, why the
+move was refused and where the piece is back at, or that the move was called off.
 
 **Start over never takes away a track that the player hasn't agreed to lose.** It asks first. "Keep
 my track" has the focus, Escape does the same, and neither changes anything. The game's keys do
@@ -252,7 +253,10 @@ That a picked piece is on the table is checked on every pick, and it's proved to
   in every way that they could land, and a script opens seven links at once in Chromium.
 - The words for hints, repairs, refusals and the gap. The lines for every set of up to three swaps on
   two short rows are read back, and must give the track that those swaps make.
-- That a move in the strip moves the lifted piece or nothing, with the keys, a mouse and a finger.
+- That a move in the strip moves the lifted piece or nothing, with the keys, a mouse and a finger, and
+  what's announced about it. The tests read the live regions, and nobody has listened to a screen reader.
+- That picking a piece doesn't move the strip, and that a refusal's reason is on the screen. Both are
+  measured in Chromium, at a range of sizes.
 - That words on the table keep clear, and that stations' signs are whole. They're measured in
   Chromium, in one font.
 - That every box can be finished, and that the train fits under a bridge and calls at each station.

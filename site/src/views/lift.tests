@@ -284,4 +284,17 @@ test "however a move ends, the strip says truly how, and nothing else on the way
     () => end_move(tab, grip, ending),
   )
   expect line(tab) == letters and strip_news(tab) == news
+  expect tab.count(css(".refusal p, .selected")) == if ending == :refused { 1 } else { 0 }
+}
+
+test "a move by two taps that's refused picks nothing, and is announced each time" {
+  (tab, has_finger) = (open_with_history(), each(true, false))
+  for _ in 0..2 {
+    if has_finger { tab.tap(handle) } else { tab.click(handle) }
+    expect strip_news(tab).starts_with("Picked up") and not strip_news(tab).contains("back at")
+    if has_finger { tab.tap(css("#piece-4")) } else { tab.click(css("#piece-4")) }
+    wait(1s)
+    expect (line(tab), strip_news(tab)) == outcome(:refused) and tab.is_focused(handle)
+    expect tab.count(css(".refusal p")) == 1 and tab.count(css(".selected")) == 0
+  }
 }

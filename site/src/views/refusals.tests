@@ -96,7 +96,9 @@ test "on an upright phone, the reason for not moving a piece is on the screen" {
   tab = open_tab("/?box=summit&track={longest_line}")
   tab.resize(width, height)
   scroll_to_see(tab, css("#piece-35"), height)
+  place = tab.bounding_box(css(".strip"))
   tab.drag(css("#piece-35"), css("#piece-1"))
+  expect tab.bounding_box(css(".strip")) == place
   expect line(tab) == longest_line and tab.is_visible("Piece 35 would dig into the ground.")
   expect shows_whole_reason(tab, width, height) and not announced(tab).contains("1 of 35")
 }

@@ -1,49 +1,57 @@
 // The track as a row of pieces, to pick from or to put in another order.
 import extra/sortable
+import ../explain { explain }
 import ../game
 import ../laid { Laid }
 import ../scene/solid { height_color }
 import ./piece_icon { PieceIcon }
 
-data Link { round: Int, id: Int, at: Size, laid: Laid }
+data Link { id: Int, at: Size, laid: Laid }
 
 // Pieces have no identity of their own, but a row needs one to keep the focus when it's moved. A
 // row's id starts as its position, and this list has the first few in their order since.
 var moved_ids: List<Int> = []
 
-// In a new round, every row counts as a new one, so the board lets go of the one that it held.
-var round = 0
-
 live links = List.filled_by(game.railway.laid.size, at => {
-  Link { round: @round, id: @moved_ids.get(at) else at, at, laid: game.railway.laid[at] }
+  Link { id: @moved_ids.get(at) else at, at, laid: game.railway.laid[at] }
 })
 
-live board = sortable.board(
-  [@links],
-  link => link.identity(),
-  link => link.name(),
-  flow: :across,
-  on.move: reorder(value),
-)
+pub var is_lifting = false
+var is_dragged = false
 
-pub live is_lifting = @board.holding is not none
+// A board announces every drop as made, and can't be told otherwise. So a move that isn't made
+// starts a new round, with a new board, and the strip announces it instead.
+var round = 0
+var news = ""
 
-// On another track, the row that's held would be another piece. So would one that's only pressed.
-task call_off_lift {
-  restart on game.railway
+// After a refusal, the new board gives the focus back to the handle that lifted the piece.
+var handle_to_focus: Size? = none
 
-  if @is_lifting or @board.is_pressed { @round += 1 }
-}
+const called_off = "The track changed, so the move was called off."
 
-fn Link.identity(self) -> (Int, Int) { (@round, @id) }
 fn Link.name(self) -> Text { "Piece {@at + 1}, {@laid.piece.noun}" }
 
-fn reorder(move: sortable.Move<(Int, Int)>) {
-  if game.catch_up() { return }
+fn end_round(why: Str, focus: Size? = none) {
+  @round += 1
+  @news = why
+  @handle_to_focus = focus
+}
+
+fn reorder(move: sortable.Move<Int>) {
+  if game.catch_up() {
+    end_round(called_off)
+    return
+  }
+
+  from = move.from.index
   var moved = copy @links
-  move.apply(edit moved, link => link.identity())
-  game.attempt(:move(move.from.index, move.to.index))
-  if game.refusal is none {
+  move.apply(edit moved, link => link.id)
+  game.attempt(:move(from, move.to.index))
+  if game.refusal is some(refusal) {
+    reason = explain(refusal.change, refusal.fault)
+    focus = if @is_dragged { none } else { some(from) }
+    end_round("{reason} {@links[from].name()} is back at {from + 1} of {@links.size}.", focus: focus)
+  } else {
     @moved_ids.replace_range(0, min(moved.size, @moved_ids.size), moved.map(link => link.id))
   }
 }
@@ -57,10 +65,47 @@ pub view Strip() {
         <p>"Your line, from the flag. Pick a piece to swap it, or drag it to a new place."</p>
       }
     </div>
-    <sortable.Column board={@board} index={0} label="Pieces">
-      view row(link) { <LinkButton link={link}/> }
-    </sortable.Column>
+    <Pieces key={@round}/>
+    <p class="sr-only" aria-live="assertive">{@news}</p>
   </section>
+}
+
+view Pieces() {
+  live board = sortable.board(
+    [@links],
+    link => link.id,
+    link => link.name(),
+    flow: :across,
+    on.move: reorder(value),
+  )
+
+  task follow_lift {
+    restart on @board.holding is none
+
+    @is_lifting = @board.holding is not none
+    if not @is_lifting { return }
+    @is_dragged = @board.is_pressed
+    @news = ""
+  }
+
+  // On another track, the row that's held would be another piece. So would one that's only pressed.
+  task call_off_lift {
+    restart on game.railway
+
+    if @board.holding is not none {
+      end_round(called_off)
+    } else if @board.is_pressed {
+      end_round("")
+    }
+  }
+
+  task restore_focus {
+    if @handle_to_focus is some(at) { Window.focus_match(".sortable-handle", at) }
+  }
+
+  <sortable.Column board={@board} index={0} label="Pieces">
+    view row(link) { <LinkButton link={link}/> }
+  </sortable.Column>
 }
 
 view LinkButton(link: Link) {
