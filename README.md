@@ -40,9 +40,9 @@ radius is 20 cm. A ramp climbs one step. Curves and ramps can be laid either way
 5. **Track stays on the table** and above ground, out of peaks and stations, and at least a step
    above a lake. Trees move out of its way.
 
-A change that breaks a rule is refused whole, with the reason, which calls pieces by the numbers that
-they have on the table. The whole reason is in view without scrolling, on any screen from 320 px wide
-and 390 px high.
+A change that breaks a rule is refused whole, with the reason, which calls pieces by the numbers
+that they have on the table. The whole reason is in view without scrolling, on any screen from 320
+px wide and 390 px high.
 
 A swap adds, exchanges, flips or removes one piece, so moving a piece takes two. The page offers up
 to three repairs. They're the ones that leave the fewest pieces and stations over, and of those, the
@@ -87,17 +87,18 @@ tabs are open, and however close in time they save.
   help that it had, and a tick or a star that either tab earned stays.
 - A save from an older page opens with all that it holds. If a tab still has such a page open, its
   play counts here too, but it doesn't see the tracks or the help that newer tabs have saved.
-- If the browser can't save, the page says so and play goes on. Once there's room, a tick or a star is
-  saved with the next change, and a track or help with the next change to its own box.
+- If the browser can't save, the page says so and play goes on. Once there's room, a tick or a star
+  is saved with the next change, and a track or help with the next change to its own box.
 
-**Picking a piece, or letting go of it, leaves every piece of the strip where it is** on the screen, at
-any width from 320 px.
+**Picking a piece, or letting go of it, leaves every piece of the strip where it is** on the screen,
+at any width from 320 px.
 
-**A move in the strip moves the piece that was lifted, or nothing.** While a piece is lifted, by keys
-or by dragging, the keys that lay, take back, undo or redo do nothing. G, F and P show their help, but
-the piece keeps the keys. If the track changes in any other way, as by a button, another box or another
-tab, the lift is called off. A screen reader is told which it was: where the piece was dropped, why the
-move was refused and where the piece is back at, or that the move was called off.
+**A move in the strip moves the piece that was lifted, or nothing.** While a piece is lifted, by
+keys or by dragging, the keys that lay, take back, undo or redo do nothing. G, F and P show their
+help, but the piece keeps the keys. If the track changes in any other way, as by a button, another
+box or another tab, the lift is called off. A screen reader is told which it was: where the piece
+was dropped, why the move was refused and where the piece is back at, or that the move was called
+off.
 
 **Start over never takes away a track that the player hasn't agreed to lose.** It asks first. "Keep
 my track" has the focus, Escape does the same, and neither changes anything. The game's keys do
@@ -202,17 +203,19 @@ that help gets saved, and that it carries through Undo, links and other tabs.
 - A star is awarded just for a finished railway whose box isn't saved as helped. A tab never takes one
   away from those that it knows of.
 
-**Saving.** A box is saved in four parts: its track, its help, its tick and its star. That each has a
-key of its own, and that only the changed ones are written, is only tested.
+**Saving.** A box is saved in four parts: its track, its help, its tick and its star. It's only
+tested that each has a key of its own, that just the changed ones are written, that all seven boxes
+are read, and that a star is saved once it's awarded.
 
 - Any row of pieces reads back from its letters.
 - When a tab saves one box's track, it keeps every other track and every tick that it knows of. A box
   gets its tick just by being finished.
-- A box's track, help and tick read back from its parts, and reading those changes no other box. A
-  box whose track and help haven't changed leaves those two parts as they were.
+- A played box's track, help and tick read back from its parts, and reading those changes no other
+  box. A box whose track and help haven't changed leaves those two parts as they were.
 - Getting help leaves the track's part as it was. That part records the help that its track had, and
   a box counts as helped if either of the two parts says so.
-- An older save's track, help and tick stand until the box is played again.
+- An older save's track and help stand until one of those two parts is saved, and its ticks always
+  do.
 - A saved track that keeps the rules is loaded as it is. One that breaks them is cut back to the
   longest beginning that doesn't.
 
@@ -253,10 +256,11 @@ That a picked piece is on the table is checked on every pick, and it's proved to
   in every way that they could land, and a script opens seven links at once in Chromium.
 - The words for hints, repairs, refusals and the gap. The lines for every set of up to three swaps on
   two short rows are read back, and must give the track that those swaps make.
-- That a move in the strip moves the lifted piece or nothing, with the keys, a mouse and a finger, and
-  what's announced about it. The tests read the live regions, and nobody has listened to a screen reader.
-- That picking a piece doesn't move the strip, and that a refusal's reason is on the screen. Both are
-  measured in Chromium, at a range of sizes.
+- That a move in the strip moves the lifted piece or nothing, with the keys, a mouse and a finger,
+  and what's announced about it. The tests read the live regions, and nobody has listened to a
+  screen reader.
+- That picking a piece doesn't move the strip, and that a refusal's reason is on the screen. Both
+  are measured in Chromium, at a range of sizes.
 - That words on the table keep clear, and that stations' signs are whole. They're measured in
   Chromium, in one font.
 - That every box can be finished, and that the train fits under a bridge and calls at each station.
@@ -291,7 +295,7 @@ finds them, in about a minute and 3.5 GB. **After changing a box or a rule, writ
     stet build tools/answers/main.stet && tmp/main > site/src/answers.txt
 
 The page uses Stet's look, icons, zoomable, sortable, undo, dialog, toasts, tooltips and shortcuts.
-A refusal isn't a toast, because its sentence has to stay for just as long as its outline on the table.
-Saves are storage's slots and not its records, since a tab has to read another's latest save without
-waiting. The page leaves out tabs, because choosing a box loads another game and clears Undo, which shouldn't
-happen as the arrow keys pass over it.
+A refusal isn't a toast, because its sentence has to stay for just as long as its outline on the
+table. The page leaves out tabs, because choosing a box loads another game and clears Undo, which
+shouldn't happen as the arrow keys pass over it. Saves use storage's slots and not its records,
+since a tab has to read another's latest save without waiting.
