@@ -91,8 +91,10 @@ pub fn copy_link(tab: BrowserTab) -> Text {
 }
 
 pub fn is_inside(inner: BoundingBox, outer: BoundingBox) -> Bool {
-  outer.x <= inner.x and inner.x + inner.width <= outer.x + outer.width
-    and outer.y <= inner.y and inner.y + inner.height <= outer.y + outer.height
+  outer.x <= inner.x
+    and inner.x + inner.width <= outer.x + outer.width
+    and outer.y <= inner.y
+    and inner.y + inner.height <= outer.y + outer.height
 }
 
 // What a screen reader was last told about a move or a refusal.

@@ -50,7 +50,10 @@ fn reorder(move: sortable.Move<Int>) {
   if game.refusal is some(refusal) {
     reason = explain(refusal.change, refusal.fault)
     focus = if @is_dragged { none } else { some(from) }
-    end_round("{reason} {@links[from].name()} is back at {from + 1} of {@links.size}.", focus: focus)
+    end_round(
+      "{reason} {@links[from].name()} is back at {from + 1} of {@links.size}.",
+      focus: focus,
+    )
   } else {
     @moved_ids.replace_range(0, min(moved.size, @moved_ids.size), moved.map(link => link.id))
   }

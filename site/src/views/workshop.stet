@@ -78,7 +78,9 @@ view Suggestion(repair: Repair) {
     }
     <p>{outcome(repair.mended)}</p>
     <div class="choices">
-      <button id="mend" class="primary small" autofocus={@takes_focus} on.click={game.mend()}>"Mend it"</button>
+      <button id="mend" class="primary small" autofocus={@takes_focus} on.click={game.mend()}>
+        "Mend it"
+      </button>
       if @count > 1 {
         <button class="small" on.click={game.show_next_repair()}>"Another"</button>
       }
