@@ -136,6 +136,21 @@ other view too, but a word that finds no room nearby stays where it is.
 **The lid's outline has the colors of the track's heights,** and its higher pieces are drawn over its
 lower ones. A ramp has the color of its higher end, as it does in the strip.
 
+## Known limits
+
+The owner has accepted these, though each could cost a player a track or a star.
+
+- Replacing your track with an unmarked link's makes the box helped, and the question doesn't say so.
+  Undo brings back your track, but not the chance of its star.
+- A track that was replaced is kept only by Undo, which a reload or another box clears.
+- A damaged link may be laid with no warning. One that's cut short within its letters gives a shorter
+  track, and a full stop after `&unaided=1` spoils the mark.
+- A link is dropped in silence if another tab changes the box while its question is open.
+- On a phone, a peek at the lid counts as help even if the outline is scrolled out of sight.
+- A browser that's killed can lose the latest play, with its tick and its star.
+- What a save holds is lost if it can't be read, and the page offers no way to get it back.
+- A tab that has an older page open can award a star after help in a newer tab.
+
 ## What's proved
 
 The statements below hold for every track in any box, including one that's loaded from storage. All of
