@@ -1,5 +1,5 @@
 import test_tabs { css, open_tab, wait }
-import ./page_helpers { lay, open_saved, spares, start_over }
+import ./page_helpers { lay, longest_line, open_helped, spares, start_over }
 
 with test_tabs
 
@@ -62,7 +62,7 @@ test "the table stays in the middle when the window changes shape" {
 }
 
 test "a long line doesn't push its buttons under Undo and Redo" {
-  tab = open_saved("summit", "SSULLsLLLULUsLLLLLRULLLDSSRDLLLLLDD")
+  tab = open_helped("summit", longest_line)
   tab.resize(1100, 760)
   tab.click("Piece 3, ramp up")
   expect not tab.bounding_box("Redo").overlaps(tab.bounding_box("instead of 3"))
@@ -76,7 +76,7 @@ test "the slider and the switch leave room for the zoom buttons on a small phone
 
 test "no two controls overlap in any window, even with the longest line" {
   set_time_limit(120s)
-  tab = open_saved("summit", "SSULLsLLLULUsLLLLLRULLLDSSRDLLLLLDD")
+  tab = open_helped("summit", longest_line)
   tab.click("Piece 35, ramp down")
 
   // The report scrolls, so it counts as one control.

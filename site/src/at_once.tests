@@ -3,7 +3,7 @@
 import random
 import test_tabs { BrowserTab, css, open_blank_tab, wait }
 import ./levels
-import ./page_helpers { line, start_over }
+import ./page_helpers { line, star_note, start_over }
 import ./pieces { spell }
 
 with test_tabs
@@ -34,7 +34,7 @@ fn open_box(tab: BrowserTab, box: Size) { tab.click(css(".shelf button", text: "
 fn standing(tab: BrowserTab, box: Size) -> Standing {
   open_box(tab, box)
   name = tab.name_of(css(".shelf button", text: "{box + 1}"))
-  Standing { letters: line(tab), name, note: tab.texts(css(".star-note")).join("") }
+  Standing { letters: line(tab), name, note: star_note(tab) }
 }
 
 // Opens a link that's one piece short of the box's answer.

@@ -3,7 +3,7 @@ import json
 import random
 import test_tabs { BrowserTab, css, open_tab, wait }
 import ./levels
-import ./page_helpers { line }
+import ./page_helpers { can_earn, line, must_start_over, save_as_older_page, star_note }
 import ./pieces { row, spell }
 import ./repair
 
@@ -162,7 +162,7 @@ fn play_on(tab: BrowserTab, move: Move, player: Player) {
 fn expect_same_as_model(moves: [(Seat, Move)]) -> ignorable Kept {
   tracks = Map.of([0, 1], box => (levels.all[box].id, nearly_done[box]))
   first = open_tab("/")
-  first.store(:local, "mountain-railway", json.encode(Progress { tracks }))
+  save_as_older_page(first, json.encode(Progress { tracks }))
   tabs = [first, open_tab("/")]
   var kept = Kept {}, players = [Player {}, Player {}]
   for (seat, move) in moves {
@@ -191,13 +191,8 @@ fn expect_same_as_model(moves: [(Seat, Move)]) -> ignorable Kept {
 fn expect_same_help(tab: BrowserTab, player: Player, kept: Kept) {
   expect (tab.count(css(".advice")) == 1) == player.has_hint
   expect (tab.count(css(".ghosts-lid")) == 1) == player.sees_lid(kept)
-  note = if kept.helped[player.box] {
-    "Start over to try for a star."
-  } else {
-    "Finish without help for a star."
-  }
-
-  expect tab.texts(css(".star-note")).join("") == if kept.starred[player.box] { "" } else { note }
+  note = if kept.helped[player.box] { must_start_over } else { can_earn }
+  expect star_note(tab) == if kept.starred[player.box] { "" } else { note }
   for box in 0..2 {
     name = tab.name_of(css(".shelf button", text: "{box + 1}"))
     expect (name.contains(", finished"), name.ends_with(" unaided"))

@@ -7,14 +7,32 @@ import ./progress { Progress }
 import ./saved_box { Line, SavedBox }
 import ./views/tray { label }
 
-// Opens the page as if an older one had been left with this track in this box.
-pub fn open_saved(box: Str, letters: Str) -> BrowserTab {
-  var progress = Progress { open_box: box }
-  progress.tracks[box] = letters
+// What the note about the star can say. A box that has its star has no note.
+pub const can_earn = "Finish without help for a star."
+pub const must_start_over = "Start over to try for a star."
+
+// Box 7's answer, and the same with its last piece still in the box.
+pub const longest_railway = "SSULLsLLLULUsLLLLLRULLLDSSRDLLLLLDDR"
+pub const longest_line = longest_railway[..35]
+
+// Opens the page on this track, in a box that's helped. The track comes in a save from before there
+// were stars, so it needn't keep the rules, and there's nothing to undo.
+pub fn open_helped(box: Str, letters: Str) -> BrowserTab {
+  var save = Progress { open_box: box }
+  save.tracks[box] = letters
+  open_older_save(json.encode(save))
+}
+
+pub fn open_older_save(text: Str) -> BrowserTab {
   tab = open_blank_tab()
-  tab.store(:local, "mountain-railway", json.encode(progress))
+  save_as_older_page(tab, text)
   tab.visit("/")
   tab
+}
+
+// Writes the one key that older pages kept every box under.
+pub fn save_as_older_page(tab: BrowserTab, text: Str, is_heard: Bool = true) {
+  tab.store(:local, "mountain-railway", text, is_heard: is_heard)
 }
 
 // Saves a track as another tab would, in the moment before this one hears of it.
@@ -81,6 +99,8 @@ pub fn line(tab: BrowserTab) -> Text {
   names = List.filled_by(tab.count(css(".link-piece")), i => tab.name_of(css("#piece-{i + 1}")))
   spell(names.filter_map(name => Piece.all.first_where(piece => name.ends_with(", {piece.noun}"))))
 }
+
+pub fn star_note(tab: BrowserTab) -> Text { tab.texts(css(".star-note")).join("") }
 
 // Presses Copy link, and gives the whole address that it copied, without its site.
 pub fn copy_link(tab: BrowserTab) -> Text {

@@ -1,33 +1,31 @@
 import test_tabs { BrowserTab, css, open_blank_tab, open_tab, wait }
-import ./page_helpers { lay, line, open_saved, save_unheard, saved_line, start_over }
+import ./page_helpers {
+  can_earn, lay, line, must_start_over, open_helped, save_as_older_page, save_unheard, saved_line,
+  star_note, start_over,
+}
 import ./pieces { spell }
 
 with test_tabs
 
-const can_earn = "Finish without help for a star."
-const must_start_over = "Start over to try for a star."
-
-fn table(tab: BrowserTab) -> (Text, Text) { (line(tab), tab.texts(css(".star-note")).join("")) }
-
 test "a save from the page that kept all boxes together opens whole, and a box can start over" {
   tab = open_blank_tab()
-  tab.store(
-    :local,
-    "mountain-railway",
+  save_as_older_page(
+    tab,
     `{"open_box":"spiral","tracks":{"first-climb":"SULLSLLSDLLSLL","round-the-lake":"SULLLL",`
       + `"spiral":"SULL"},"finished":["first-climb"],`
       + `"helped":{"first-climb":false,"round-the-lake":false,"spiral":true}}`,
   )
   tab.store(:local, "mountain-railway-stars", `{"boxes":["first-climb"]}`)
   tab.visit("/")
-  for expected in [("SULL", must_start_over), ("S", can_earn)] {
-    expect tab.texts(css(".brief h2")) == ["The Spiral"] and table(tab) == expected
+  for (letters, note) in [("SULL", must_start_over), ("S", can_earn)] {
+    expect tab.texts(css(".brief h2")) == ["The Spiral"]
+    expect line(tab) == letters and star_note(tab) == note
     tab.click("Box 1: First Climb, finished unaided")
     expect line(tab) == "SULLSLLSDLLSLL"
     tab.click("Box 3: Round the Lake")
-    expect table(tab) == ("SULLLL", can_earn)
+    expect line(tab) == "SULLLL" and star_note(tab) == can_earn
     tab.click("Box 6: The Spiral")
-    if expected.0 == "SULL" { start_over(tab) }
+    if letters == "SULL" { start_over(tab) }
     tab.reload()
   }
 }
@@ -46,18 +44,18 @@ test "every box saves its track and its star, and hears of another tab's" {
 }
 
 test "play in a tab that still has an older page open counts, in just the box that it's in" {
-  tab = open_saved("first-climb", "SULL")
+  tab = open_helped("first-climb", "SULL")
   start_over(tab)
   lay(tab, "S")
-  tab.store(:local, "mountain-railway", `{"tracks":{"first-climb":"SULL","spiral":"SU"}}`)
+  save_as_older_page(tab, `{"tracks":{"first-climb":"SULL","spiral":"SU"}}`)
   wait(1s)
-  expect table(tab) == ("SULLSLLS", can_earn)
-  tab.store(:local, "mountain-railway", `{"tracks":{"first-climb":"SULLS","spiral":"SU"}}`)
+  expect line(tab) == "SULLSLLS" and star_note(tab) == can_earn
+  save_as_older_page(tab, `{"tracks":{"first-climb":"SULLS","spiral":"SU"}}`)
   wait(1s)
-  expect table(tab) == ("SULLS", must_start_over)
+  expect line(tab) == "SULLS" and star_note(tab) == must_start_over
   lay(tab, "L")
   tab.reload()
-  expect table(tab) == ("SULLSL", must_start_over)
+  expect line(tab) == "SULLSL" and star_note(tab) == must_start_over
 }
 
 test "once there's room, any change saves a star that couldn't be, and play in its box saves the rest" {
@@ -90,7 +88,7 @@ test "a part of a box's save that makes no sense costs nothing else" {
   tab.visit("/?box=spiral&track=SULL")
   tab.store(:local, "mountain-railway/spiral/line", each("[", `{"letters":7}`))
   tab.reload()
-  expect table(tab) == ("S", must_start_over)
+  expect line(tab) == "S" and star_note(tab) == must_start_over
   tab.click("Box 1: First Climb, finished unaided")
   expect line(tab) == "SULLSLLSDLLSLL"
 }

@@ -1,27 +1,26 @@
-import test_tabs { BrowserTab, css, open_blank_tab, open_tab, wait }
+import test_tabs { BrowserTab, css, open_tab, wait }
 import ./levels
-import ./page_helpers { change_unheard, copy_link, lay, line, start_over }
+import ./page_helpers {
+  can_earn, change_unheard, copy_link, lay, line, must_start_over, open_older_save,
+  save_as_older_page, star_note, start_over,
+}
 
 with test_tabs
 
 const ticked = "Box 1: First Climb, finished"
 const starred = "Box 1: First Climb, finished unaided"
-const can_earn = "Finish without help for a star."
-const must_start_over = "Start over to try for a star."
 const older_save = `{"tracks":{"first-climb":"SULLSLLSDLLSLL"},"finished":["first-climb"]}`
-
-fn note(tab: BrowserTab) -> Text { tab.texts(css(".star-note")).join("") }
 
 test "finishing unaided earns a star for good, even after a search that found nothing" {
   tab = open_tab("/")
   tab.click("Find a repair")
-  expect note(tab) == can_earn
+  expect star_note(tab) == can_earn
   lay(tab, "SDLLSLL")
-  expect tab.is_visible(starred) and tab.count(css(".shelf .star")) == 1 and note(tab) == ""
+  expect tab.is_visible(starred) and tab.count(css(".shelf .star")) == 1 and star_note(tab) == ""
   for target in ["Take back", "Get a hint"] { tab.click(target) }
   start_over(tab)
   tab.reload()
-  expect tab.is_visible(starred) and note(tab) == ""
+  expect tab.is_visible(starred) and star_note(tab) == ""
 }
 
 test "after a peek, only a railway that's built since starting over earns a star" {
@@ -29,37 +28,37 @@ test "after a peek, only a railway that's built since starting over earns a star
   tab = open_tab("/")
   for _ in 0..2 { tab.click("Peek at the lid") }
   tab.reload()
-  expect note(tab) == must_start_over and tab.is_enabled("Start over")
+  expect star_note(tab) == must_start_over and tab.is_enabled("Start over")
   lay(tab, "SDLLSLL")
   expect tab.is_visible(ticked) and tab.count(css(".shelf .star")) == 0
   start_over(tab)
-  expect note(tab) == can_earn
+  expect star_note(tab) == can_earn
   tab.click("Undo")
-  expect tab.is_visible("All aboard!") and tab.is_visible(ticked) and note(tab) == must_start_over
+  expect tab.is_visible("All aboard!")
+    and tab.is_visible(ticked)
+    and star_note(tab) == must_start_over
   start_over(tab)
   lay(tab, "SDLLSLL")
   expect tab.is_visible(starred)
 }
 
 test "an older save keeps its track and its tick, and only a box with no track can earn a star" {
-  tab = open_blank_tab()
-  tab.store(:local, "mountain-railway", older_save)
-  tab.visit("/")
+  tab = open_older_save(older_save)
   expect line(tab) == "SULLSLLSDLLSLL" and tab.is_visible(ticked)
   for target in ["Take back", "Left"] { tab.click(target) }
-  expect tab.is_visible(ticked) and note(tab) == must_start_over
+  expect tab.is_visible(ticked) and star_note(tab) == must_start_over
   tab.click("Box 3: Round the Lake")
-  expect note(tab) == can_earn
+  expect star_note(tab) == can_earn
   lay(tab, "U")
   tab.reload()
-  expect note(tab) == can_earn
+  expect star_note(tab) == can_earn
 }
 
 test "a hint in one tab costs the star in another" {
   (tab, other) = (open_tab("/"), open_tab("/"))
   other.click("Get a hint")
   wait(1s)
-  expect note(tab) == must_start_over
+  expect star_note(tab) == must_start_over
   lay(tab, "SDLLSLL")
   expect tab.is_visible(ticked)
 }
@@ -75,13 +74,13 @@ test "news from another tab that comes late can't win a star for a railway that 
   }
 
   lay(tab, "L")
-  expect tab.is_visible(ticked) and note(tab) == must_start_over
+  expect tab.is_visible(ticked) and star_note(tab) == must_start_over
 }
 
 test "a star outlasts a save by the older page" {
   tab = open_tab("/")
   lay(tab, "SDLLSLL")
-  tab.store(:local, "mountain-railway", older_save)
+  save_as_older_page(tab, older_save)
   tab.reload()
   expect tab.is_visible(starred)
 }
@@ -97,7 +96,7 @@ test "a link can't win a star for a railway that had help, here or in another br
   tab.visit(link)
   for it in [tab, open_tab(link, browser: "desk")] {
     lay(it, rest)
-    expect it.is_visible(ticked) and note(it) == must_start_over
+    expect it.is_visible(ticked) and star_note(it) == must_start_over
   }
 }
 
@@ -114,7 +113,7 @@ test "an unaided link doesn't clear a box's help" {
   tab = open_tab("/")
   tab.click("Get a hint")
   tab.visit("/?box=first-climb&track=SULLSLLSDLLSLL&unaided=1")
-  expect tab.is_visible(ticked) and note(tab) == must_start_over
+  expect tab.is_visible(ticked) and star_note(tab) == must_start_over
 }
 
 test "a link that lays nothing doesn't cost the star" {
@@ -123,7 +122,7 @@ test "a link that lays nothing doesn't cost the star" {
   tab.visit("/?box=first-climb&track=SULLSLLSD")
   tab.visit("/?box=first-climb&track=SULLSLLSDLLSLL")
   tab.click("Keep my track")
-  expect note(tab) == can_earn
+  expect star_note(tab) == can_earn
 }
 
 test "How to play explains hints and stars" {

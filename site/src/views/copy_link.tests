@@ -1,5 +1,5 @@
 import test_tabs { BrowserTab, css, open_tab, wait }
-import ../page_helpers { copy_link, lay, line, open_saved, start_over }
+import ../page_helpers { copy_link, lay, line, open_helped, start_over }
 
 with test_tabs
 
@@ -41,7 +41,7 @@ RefusingClipboard is Copier {
 }
 
 test "if the browser won't copy, the link is shown to select" with Copier = RefusingClipboard {} {
-  tab = open_saved("spiral", "SULL")
+  tab = open_helped("spiral", "SULL")
   tab.click("Copy link")
   expect tab.value("Link").ends_with("/?box=spiral&track=SULL") and tab.is_focused("Link")
   expect not tab.is_visible("Link copied.")
@@ -51,7 +51,7 @@ test "if the browser won't copy, the link is shown to select" with Copier = Refu
 }
 
 test "Copy link doesn't make a laptop's page scroll, or take a row of a phone's" {
-  tab = open_saved("spiral", "S")
+  tab = open_helped("spiral", "S")
   for (width, height) in [(1025, 640), (1366, 753)] {
     tab.resize(width, height)
     expect tab.bounding_box(css(".page")).height == F64(height)

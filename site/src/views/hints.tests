@@ -1,7 +1,7 @@
 // Hints, as a player meets them on the page.
 import test_tabs { BrowserTab, css, open_tab, wait }
 import ../levels
-import ../page_helpers { line, open_saved, spares }
+import ../page_helpers { line, open_helped, spares }
 
 with test_tabs
 
@@ -50,7 +50,7 @@ test "a hint counts the ways, then shows a piece, and then lays it at the loose 
 test "with no track, every railway of the box is a way" {
   set_time_limit(120s)
   (counts, box) = (["22", "192", "26", "89", "120", "835", "10,002"], each(0..levels.all.size))
-  tab = open_saved(levels.all[box].id, "")
+  tab = open_helped(levels.all[box].id, "")
   tab.click("Get a hint")
   expect said(tab) == "This line can still be finished, in {counts[box]} ways."
 }
@@ -72,7 +72,7 @@ test "going back returns just the pieces that are crossed out, as one step" {
 test "a line that no repair would finish is only sent back" {
   (box, letters, wrong) =
     each(("spiral", "SULLS", 5), ("short-measure", "LLLLLLLL", 3), ("first-climb", "R", 1))
-  tab = open_saved(box, letters)
+  tab = open_helped(box, letters)
   tab.click("Get a hint")
   expect said(tab) == "{hopeless} It goes wrong at piece {wrong}."
   tab.click("Go back")
@@ -80,7 +80,7 @@ test "a line that no repair would finish is only sent back" {
 }
 
 test "a hint outlasts a refusal, takes turns with repairs, and goes with another tab's change" {
-  tab = open_saved("first-climb", "SULLSLLSDLLLS")
+  tab = open_helped("first-climb", "SULLSLLSDLLLS")
   hint = "{hopeless} It goes wrong at piece 12. {though}"
   for key in ["g", "h"] { tab.press(key) }
   expect tab.is_visible("There's no short straight left in the box.") and said(tab) == hint
@@ -106,7 +106,7 @@ test "swapping a piece for its twin leaves the hint, and a search that finds not
 }
 
 test "a hint can be followed from the keyboard, and a finished railway gets none" {
-  tab = open_saved("first-climb", "SULLSLLSDLLSL")
+  tab = open_helped("first-climb", "SULLSLLSDLLSL")
   for key in ["g", "enter", "enter", "g"] { tab.press(key) }
   expect tab.is_visible("All aboard!") and said(tab) == "" and crossed_out(tab) == []
 }

@@ -1,7 +1,7 @@
 // What happens to a piece that's lifted in the strip, while other things go on.
 import test_tabs { BrowserTab, css, open_tab, wait }
 import ../keys
-import ../page_helpers { announced, lay, line, save_unheard, saved_line }
+import ../page_helpers { announced, lay, line, must_start_over, save_unheard, saved_line }
 
 with test_tabs
 
@@ -188,7 +188,7 @@ test "a piece that's lifted can still be dropped after asking for a repair" {
   tab.click("Box 2: The Last Gap")
   tab.press_in("Move {name}", "space")
   for key in ["right", "f"] { tab.press(key) }
-  expect tab.is_visible("Mend it") and tab.is_visible("Start over to try for a star.")
+  expect tab.is_visible("Mend it") and tab.is_visible(must_start_over)
   expect tab.count(css(".lifted")) == 1
   tab.press("space")
   expect line(tab) == expected and tab.count(css(".lifted")) == 0

@@ -1,7 +1,7 @@
 // Opening a link.
 import test_tabs { BrowserTab, css, becomes_true, open_tab, wait }
 import ../page_helpers {
-  copy_link, lay, line, open_saved, save_unheard, saved_line, saved_progress,
+  copy_link, lay, line, longest_railway, open_helped, save_unheard, saved_line, saved_progress,
 }
 
 with test_tabs
@@ -39,7 +39,7 @@ test "a link's track is saved as one step to undo, and a reload doesn't lay it a
 
 test "a link asks before it replaces the player's own track" {
   set_time_limit(120s)
-  tab = open_saved("round-the-lake", "SUL")
+  tab = open_helped("round-the-lake", "SUL")
   tab.click("Box 1: First Climb")
   tab.visit(to_the_lake)
   expect table(tab) == "Round the Lake: SUL"
@@ -62,7 +62,7 @@ test "a link asks before it replaces the player's own track" {
 }
 
 test "a link's question leaves the table in view" {
-  tab = open_saved("round-the-lake", "SUL")
+  tab = open_helped("round-the-lake", "SUL")
   tab.visit(to_the_lake)
   for width in [390, 1280] {
     tab.resize(width, 800)
@@ -73,7 +73,7 @@ test "a link's question leaves the table in view" {
 }
 
 test "an emptied box is the player's own track too, and a reload doesn't answer for it" {
-  tab = open_saved("round-the-lake", "")
+  tab = open_helped("round-the-lake", "")
   tab.visit(to_the_lake)
   tab.reload()
   expect tab.is_visible(question) and saved_line(tab, "round-the-lake") == ""
@@ -93,7 +93,7 @@ test "a link tells a short straight from a long one, and may be empty or have th
 
 test "a link that can't be laid changes nothing, and the page says so" {
   set_time_limit(120s)
-  tab = open_saved("round-the-lake", "SUL")
+  tab = open_helped("round-the-lake", "SUL")
   before = saved_progress(tab)
   for query in [
     "box=nowhere&track=S",
@@ -136,7 +136,7 @@ test "a linked railway runs its train, and a linked near miss doesn't" {
 
 test "the game's keys do nothing while a link's question is open" {
   set_time_limit(120s)
-  tab = open_saved("round-the-lake", "SUL")
+  tab = open_helped("round-the-lake", "SUL")
   tab.visit(to_the_lake)
   if each(false, true) {
     tab.point_at(css("dialog"), -50.0, -50.0)
@@ -156,7 +156,7 @@ test "the game's keys do nothing while a link's question is open" {
 }
 
 test "a link's question closes unanswered just when another tab changes this box's track" {
-  other = open_saved("round-the-lake", "SUL")
+  other = open_helped("round-the-lake", "SUL")
   tab = open_tab(to_the_lake)
   other.click("Box 1: First Climb")
   lay(other, "S")
@@ -169,7 +169,7 @@ test "a link's question closes unanswered just when another tab changes this box
 }
 
 test "Replace doesn't lose a newer track that this tab hasn't heard of" {
-  tab = open_saved("round-the-lake", "SUL")
+  tab = open_helped("round-the-lake", "SUL")
   tab.visit(to_the_lake)
   save_unheard(tab, "round-the-lake", "SULL")
   tab.click("Replace")
@@ -177,9 +177,8 @@ test "Replace doesn't lose a newer track that this tab hasn't heard of" {
 }
 
 test "the longest railway goes through a link" {
-  letters = "SSULLsLLLULUsLLLLLRULLLDSSRDLLLLLDDR"
-  desk = open_tab(copy_link(open_saved("summit", letters)), browser: "desk")
-  expect table(desk) == "The Summit Line: {letters}" and desk.is_visible("All aboard!")
+  desk = open_tab(copy_link(open_helped("summit", longest_railway)), browser: "desk")
+  expect table(desk) == "The Summit Line: {longest_railway}" and desk.is_visible("All aboard!")
   expect desk.is_visible("Box 7: The Summit Line, finished")
 }
 

@@ -2,7 +2,7 @@
 // about, so it knows which ones a refusal should blame.
 import test_tabs { BoundingBox, BrowserTab, css, open_tab, wait }
 import ../levels
-import ../page_helpers { announced, is_inside, line, open_saved }
+import ../page_helpers { announced, is_inside, line, longest_line, open_helped }
 import ../pieces { Piece, row }
 import ../track { Fault, build }
 
@@ -46,7 +46,7 @@ fn fault_in(model: [Named]) -> Fault? {
 test "whatever the change, a refusal blames the pieces that are at fault" {
   set_time_limit(120s)
   (kind, letters) = (Attempt.all[each(0..Attempt.all.size)], "SSLRRRURRRUSRS")
-  tab = open_saved(levels.all[3].id, letters)
+  tab = open_helped(levels.all[3].id, letters)
   var refusals = 0
   for at in 1..letters.size {
     var model =
@@ -66,8 +66,6 @@ test "whatever the change, a refusal blames the pieces that are at fault" {
 
   expect refusals >= 3
 }
-
-const longest_line = "SSULLsLLLULUsLLLLLRULLLDSSRDLLLLLDD"
 
 fn shows_whole_reason(tab: BrowserTab, width: Int, height: Int) -> Bool {
   screen = BoundingBox { x: 0.0, y: 0.0, width: F64(width), height: F64(height) }
@@ -106,7 +104,7 @@ test "on an upright phone, the reason for not moving a piece is on the screen" {
 // Box 2's note takes the most room above the table, and a crossing's reason is the longest.
 test "on any screen, scrolled anywhere, the whole reason for a refusal is in view" {
   set_time_limit(120s)
-  tab = open_saved("last-gap", "SSLLLLLL")
+  tab = open_helped("last-gap", "SSLLLLLL")
   width = each(320, 390, 844, 1025, 1920)
   for height in [390, 700] {
     tab.resize(width, height)

@@ -1,5 +1,8 @@
 import test_tabs { css, open_tab, wait }
-import ../page_helpers { lay, line, open_saved, save_unheard, saved_line, start_over }
+import ../page_helpers {
+  lay, line, longest_line, open_helped, open_older_save, save_as_older_page, save_unheard,
+  saved_line, start_over,
+}
 
 with test_tabs
 
@@ -36,10 +39,7 @@ test "the near miss in the second box doesn't count" {
 
 test "a saved track is loaded as far as it keeps the rules" {
   (letters, loaded) = each(("SUL", "SUL"), ("SDU", "S"), ("s", ""), ("S?", "SULLSLL"))
-  tab = open_tab("/")
-  tab.store(:local, "mountain-railway", "\{\"tracks\":\{\"first-climb\":\"{letters}\"}}")
-  tab.reload()
-  expect line(tab) == loaded
+  expect line(open_helped("first-climb", letters)) == loaded
 }
 
 test "two tabs build on each other's work" {
@@ -66,10 +66,7 @@ test "the game goes on when nothing can be saved" {
 }
 
 test "a save that makes no sense opens the first box, which can be played and saved" {
-  text = each("", "[", `{"tracks":7}`, `{"open_box":"attic"}`)
-  tab = open_tab("/")
-  tab.store(:local, "mountain-railway", text)
-  tab.reload()
+  tab = open_older_save(each("", "[", `{"tracks":7}`, `{"open_box":"attic"}`))
   lay(tab, "S")
   tab.reload()
   expect line(tab) == "SULLSLLS"
@@ -89,7 +86,7 @@ test "opening a box doesn't erase a track that this tab hasn't heard of yet" {
   if each(true, false) {
     save_unheard(tab, "summit", "SSULL")
   } else {
-    tab.store(:local, "mountain-railway", `{"tracks":{"summit":"SSULL"}}`, is_heard: false)
+    save_as_older_page(tab, `{"tracks":{"summit":"SSULL"}}`, is_heard: false)
   }
 
   tab.click("Box 7: The Summit Line")
@@ -100,7 +97,7 @@ test "only a change to a track replaces the one that's saved" {
   set_time_limit(120s)
 
   // The page can't spell this, so any write would show.
-  tab = open_saved("first-climb", "S?")
+  tab = open_helped("first-climb", "S?")
   for key in ["ctrl+z", "ctrl+shift+z", "f", "g", "p", "h", "escape"] {
     tab.press(key)
     expect saved_line(tab, "first-climb") == "S?"
@@ -116,8 +113,7 @@ test "only a change to a track replaces the one that's saved" {
 }
 
 test "one bad piece at the end of a saved track doesn't lose the rest" {
-  good = "SSULLsLLLULUsLLLLLRULLLDSSRDLLLLLDD"
-  expect line(open_saved("summit", "{good}S")) == good
+  expect line(open_helped("summit", "{longest_line}S")) == longest_line
 }
 
 test "the last box doesn't invite a peek, which would cost its star" {

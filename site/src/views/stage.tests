@@ -1,6 +1,6 @@
 import test_tabs { BrowserTab, css, open_tab, wait }
 import ../levels
-import ../page_helpers { lay, open_saved }
+import ../page_helpers { lay, open_helped }
 import ../pieces { Piece }
 import ../scene/camera { Camera, Viewpoint }
 import ../scene/solid { height_color }
@@ -47,7 +47,7 @@ fn planned(tab: BrowserTab) -> Text? {
 }
 
 test "tabbing through the box, either way, shows just what a pointer would" {
-  tab = open_saved("summit", "SSU")
+  tab = open_helped("summit", "SSU")
   (from, key, pieces) =
     each(("How to play", "tab", Piece.all.list()), ("Take back", "shift+tab", Piece.all.reversed()))
   var by_pointer = List<Text>()
@@ -80,7 +80,7 @@ test "no outline is left behind by a finger, or by a button that ran out while i
 }
 
 test "the pointer keeps its outline when a click takes the focus from another piece" {
-  tab = open_saved("summit", "SS")
+  tab = open_helped("summit", "SS")
   lay(tab, "L")
   tab.hover("Straight")
   lay(tab, "S")
@@ -135,7 +135,7 @@ fn tint(height: Int) -> Text {
 }
 
 test "the lid has each station's color beside that station" {
-  tab = open_saved("summit", "SS")
+  tab = open_helped("summit", "SS")
   tab.press("p")
 
   // These are the rings of Pinewood, Snowline, Summit and Echo Wall.
@@ -146,7 +146,7 @@ test "the lid has each station's color beside that station" {
 }
 
 test "each piece of the lid has its height's color, and none is drawn over a higher one" {
-  tab = open_saved("summit", "")
+  tab = open_helped("summit", "")
   tab.press("p")
   level = levels.all[6]
   seen_by = Camera(level.tabletop, Viewpoint {})

@@ -1,5 +1,5 @@
 import test_tabs { BrowserTab, css, open_blank_tab, open_tab, wait }
-import ../page_helpers { is_inside, lay, line, spares }
+import ../page_helpers { is_inside, lay, line, longest_line, spares }
 
 with test_tabs
 
@@ -141,7 +141,7 @@ test "at any width, no way of picking a piece or letting go moves the strip" {
   set_time_limit(120s)
   tab = open_blank_tab()
   if each(true, false) { tab.add_touch_screen() }
-  tab.visit("/?box=summit&track=SSULLsLLLULUsLLLLLRULLLDSSRDLLLLLDD")
+  tab.visit("/?box=summit&track={longest_line}")
   widths: List<Int> = each(
     List.filled_by(8, i => 320 + 8 * i),
     [390, 412, 430, 480, 520, 540, 560, 580],

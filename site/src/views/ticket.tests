@@ -1,7 +1,7 @@
 import json
 import test_tabs { css, open_blank_tab, open_tab, wait }
 import ../levels
-import ../page_helpers { lay }
+import ../page_helpers { lay, open_older_save }
 import ../progress { Progress }
 
 with test_tabs
@@ -60,10 +60,8 @@ test "picking a piece doesn't send the train back to the flag" {
 }
 
 test "finishing the only box that's left finishes the mountain" {
-  tab = open_tab("/")
   others = levels.all[1..].map(level => level.id)
-  tab.store(:local, "mountain-railway", json.encode(Progress { finished: others }))
-  tab.reload()
+  tab = open_older_save(json.encode(Progress { finished: others }))
   lay(tab, "SDLLSLL")
   expect tab.is_visible("You've closed every railway on the mountain.")
 }

@@ -1,16 +1,17 @@
 import test_tabs { css, open_tab, wait }
-import ../page_helpers { lay, line, open_saved, save_unheard, saved_line, start_over }
+import ../page_helpers {
+  lay, line, longest_railway, open_helped, save_unheard, saved_line, start_over,
+}
 
 with test_tabs
 
 const question = "Start this box over?"
 
 test "one press of Start over doesn't lose a finished railway" {
-  finished = "SSULLsLLLULUsLLLLLRULLLDSSRDLLLLLDDR"
-  tab = open_saved("summit", finished)
+  tab = open_helped("summit", longest_railway)
   tab.click("Start over")
   tab.reload()
-  expect line(tab) == finished
+  expect line(tab) == longest_railway
 }
 
 test "Start over asks first, and is then one step to undo" {
@@ -30,7 +31,7 @@ test "Start over asks first, and is then one step to undo" {
 }
 
 test "keeping the track changes nothing" {
-  tab = open_saved("first-climb", "SULLSLLSLL")
+  tab = open_helped("first-climb", "SULLSLLSLL")
   for key in ["s", "backspace", "ctrl+z", "f"] { tab.press(key) }
   for target in ["Another", "Piece 5, straight"] { tab.click(target) }
   before = tab.screen()
@@ -85,7 +86,7 @@ test "the question stays open when another tab plays another box" {
 }
 
 test "agreeing doesn't lose a newer track that this tab hasn't heard of" {
-  tab = open_saved("first-climb", "SULLSLLS")
+  tab = open_helped("first-climb", "SULLSLLS")
   tab.click("Start over")
   save_unheard(tab, "first-climb", "SULLSLLSD")
   tab.click(css("dialog button", text: "Start over"))

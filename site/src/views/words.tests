@@ -3,7 +3,7 @@ import test_tabs { BoundingBox, BrowserTab, css, open_tab }
 import ../answers { answers_to }
 import ../hint { advise }
 import ../levels
-import ../page_helpers { open_saved }
+import ../page_helpers { open_helped }
 import ../pieces { Piece, spell }
 import ../progress { opening }
 import ../repair { suggest }
@@ -60,7 +60,7 @@ fn expect_clear_words(tab: BrowserTab, ramps: Int) {
 }
 
 fn expect_clear_with_any_help(railway: Track) {
-  tab = open_saved(railway.level.id, spell(railway.pieces))
+  tab = open_helped(railway.level.id, spell(railway.pieces))
   lid_ramps = new_ramps(railway.level.lid, railway)
   expect_clear_words(tab, 0)
   tab.press("p")
@@ -83,7 +83,7 @@ test "in every box's opening, all the words are there and clear, with any help s
 test "in every box's opening, all the words are there and clear with a hint showing" {
   set_time_limit(120s)
   level = levels.all[each(0..levels.all.size)]
-  tab = open_saved(level.id, spell(level.opening))
+  tab = open_helped(level.id, spell(level.opening))
   tab.press("g")
   hint = advise(opening(level), answers_to(level))
   if hint is :go_on(_, _) { tab.click("Show the next piece") }

@@ -1,5 +1,5 @@
 import test_tabs { BrowserTab, css, open_tab, wait }
-import ../page_helpers { lay, line, open_saved, spares, start_over }
+import ../page_helpers { lay, line, open_helped, spares, start_over }
 
 with test_tabs
 
@@ -43,9 +43,7 @@ type Upset = lay | take_back | start_over | undo | redo | other_box | other_tab
 
 // Opens a track that's two curves short of finished, with a step to undo and one to redo.
 fn open_nearly_done() -> BrowserTab {
-  tab = open_tab("/")
-  tab.store(:local, "mountain-railway", `{"tracks":{"first-climb":"SULLSLLSDLL"}}`)
-  tab.reload()
+  tab = open_helped("first-climb", "SULLSLLSDLL")
   lay(tab, "SL")
   tab.click("Undo")
   tab
@@ -129,13 +127,7 @@ test "a gap that's too wide has no repair, but the lid shows the way" {
 }
 
 test "a circuit that can't be bettered isn't said to have a gap" {
-  tab = open_tab("/")
-  tab.store(
-    :local,
-    "mountain-railway",
-    `{"open_box":"over-and-under","tracks":{"over-and-under":"LLLLULLLLD"}}`,
-  )
-  tab.reload()
+  tab = open_helped("over-and-under", "LLLLULLLLD")
   tab.click("Find a repair")
   expect tab.texts(css(".no-repair"))
     == ["No swap of up to three pieces gets this circuit nearer to finished."]
@@ -151,13 +143,13 @@ test "a repair that moves a piece says so in one line" {
 }
 
 test "a repair can move a piece to the end" {
-  tab = open_saved("round-the-lake", "SULLLLRRLLULDLDSLL")
+  tab = open_helped("round-the-lake", "SULLLLRRLLULDLDSLL")
   tab.click("Find a repair")
   expect tab.texts(css(".suggestion li")) == ["Move piece 13, a ramp down, to the end"]
 }
 
 test "a repair with several lines says that they're made together" {
-  tab = open_saved("first-climb", "SULLSLLSDLLLS")
+  tab = open_helped("first-climb", "SULLSLLSDLLLS")
   tab.click("Find a repair")
   expect tab.texts(css(".suggestion :is(li, small, p)")) == [
     "Add a straight before piece 12",
@@ -168,7 +160,7 @@ test "a repair with several lines says that they're made together" {
 }
 
 test "where a new piece and a moved one go to one place, the lines say which comes first" {
-  tab = open_saved("first-climb", "SULLLSLLSLSLL")
+  tab = open_helped("first-climb", "SULLLSLLSLSLL")
   for target in ["Find a repair", "Another"] { tab.click(target) }
   expect tab.texts(css(".suggestion li")) == [
     "Move piece 3, a left curve, to before piece 10",
