@@ -1,3 +1,4 @@
+// How a track is written in an address, and read back.
 import ./pieces { row }
 
 fn link_to(box: Int, letters: Str, is_unaided: Bool) -> Link {

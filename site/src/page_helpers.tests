@@ -11,6 +11,10 @@ import ./views/tray { label }
 pub const can_earn = "Finish without help for a star."
 pub const must_start_over = "Start over to try for a star."
 
+// What box 1 is called on the shelf, once it has a tick or a star.
+pub const ticked = "Box 1: First Climb, finished"
+pub const starred = "Box 1: First Climb, finished unaided"
+
 // Box 7's answer, and the same with its last piece still in the box.
 pub const longest_railway = "SSULLsLLLULUsLLLLLRULLLDSSRDLLLLLDDR"
 pub const longest_line = longest_railway[..35]

@@ -1,33 +1,86 @@
-import test_tabs { BrowserTab, css, open_blank_tab, open_tab, wait }
+import test_tabs { css, open_tab, wait }
+import ./levels
 import ./page_helpers {
-  can_earn, lay, line, must_start_over, open_helped, save_as_older_page, save_unheard, saved_line,
-  star_note, start_over,
+  lay, line, longest_line, must_start_over, open_helped, save_as_older_page, save_unheard,
+  saved_line, star_note,
 }
 import ./pieces { spell }
 
 with test_tabs
 
-test "a save from the page that kept all boxes together opens whole, and a box can start over" {
-  tab = open_blank_tab()
-  save_as_older_page(
-    tab,
-    `{"open_box":"spiral","tracks":{"first-climb":"SULLSLLSDLLSLL","round-the-lake":"SULLLL",`
-      + `"spiral":"SULL"},"finished":["first-climb"],`
-      + `"helped":{"first-climb":false,"round-the-lake":false,"spiral":true}}`,
-  )
-  tab.store(:local, "mountain-railway-stars", `{"boxes":["first-climb"]}`)
-  tab.visit("/")
-  for (letters, note) in [("SULL", must_start_over), ("S", can_earn)] {
-    expect tab.texts(css(".brief h2")) == ["The Spiral"]
-    expect line(tab) == letters and star_note(tab) == note
-    tab.click("Box 1: First Climb, finished unaided")
-    expect line(tab) == "SULLSLLSDLLSLL"
-    tab.click("Box 3: Round the Lake")
-    expect line(tab) == "SULLLL" and star_note(tab) == can_earn
-    tab.click("Box 6: The Spiral")
-    if letters == "SULL" { start_over(tab) }
-    tab.reload()
+test "each box keeps its own track, through a reload too" {
+  tab = open_tab("/")
+  lay(tab, "SD")
+  tab.click("Box 3: Round the Lake")
+  expect line(tab) == "S" and tab.is_disabled("Undo")
+  lay(tab, "UL")
+  tab.reload()
+  expect line(tab) == "SUL" and tab.texts(css(".brief h2")) == ["Round the Lake"]
+  tab.click("Box 1: First Climb")
+  expect line(tab) == "SULLSLLSD"
+}
+
+test "an undo and a redo are saved too" {
+  tab = open_tab("/")
+  lay(tab, "SD")
+  tab.click("Undo")
+  expect line(open_tab("/")) == "SULLSLLS"
+  tab.click("Redo")
+  expect line(open_tab("/")) == "SULLSLLSD"
+}
+
+test "a saved track is loaded as far as it keeps the rules" {
+  (letters, loaded) = each(("SUL", "SUL"), ("SDU", "S"), ("s", ""), ("S?", "SULLSLL"))
+  expect line(open_helped("first-climb", letters)) == loaded
+}
+
+test "one bad piece at the end of a saved track doesn't lose the rest" {
+  expect line(open_helped("summit", "{longest_line}S")) == longest_line
+}
+
+test "only a change to a track replaces the one that's saved" {
+  set_time_limit(120s)
+
+  // The page can't spell this, so any write would show.
+  tab = open_helped("first-climb", "S?")
+  for key in ["ctrl+z", "ctrl+shift+z", "f", "g", "p", "h", "escape"] {
+    tab.press(key)
+    expect saved_line(tab, "first-climb") == "S?"
   }
+
+  for target in ["Box 2: The Last Gap", "Box 1: First Climb", "Piece 1, straight", "Straight"] {
+    tab.press_in(target, "enter")
+    expect saved_line(tab, "first-climb") == "S?"
+  }
+
+  lay(tab, "S")
+  expect saved_line(tab, "first-climb") == "SULLSLLS"
+}
+
+test "two tabs build on each other's work" {
+  (first, second) = (open_tab("/"), open_tab("/"))
+  lay(first, "S")
+  wait(1s)
+  lay(second, "D")
+  wait(1s)
+  expect line(first) == "SULLSLLSD" and first.is_disabled("Undo")
+  second.click("Box 3: Round the Lake")
+  lay(second, "U")
+  lay(first, "L")
+  wait(1s)
+  expect line(first) == "SULLSLLSDL" and line(second) == "SU"
+}
+
+test "opening a box doesn't erase a track that this tab hasn't heard of yet" {
+  tab = open_tab("/")
+  if each(true, false) {
+    save_unheard(tab, "summit", "SSULL")
+  } else {
+    save_as_older_page(tab, `{"tracks":{"summit":"SSULL"}}`, is_heard: false)
+  }
+
+  tab.click("Box 7: The Summit Line")
+  expect saved_line(tab, "summit") == "SSULL" and line(tab) == "SSULL"
 }
 
 test "every box saves its track and its star, and hears of another tab's" {
@@ -43,19 +96,13 @@ test "every box saves its track and its star, and hears of another tab's" {
   }
 }
 
-test "play in a tab that still has an older page open counts, in just the box that it's in" {
-  tab = open_helped("first-climb", "SULL")
-  start_over(tab)
-  lay(tab, "S")
-  save_as_older_page(tab, `{"tracks":{"first-climb":"SULL","spiral":"SU"}}`)
-  wait(1s)
-  expect line(tab) == "SULLSLLS" and star_note(tab) == can_earn
-  save_as_older_page(tab, `{"tracks":{"first-climb":"SULLS","spiral":"SU"}}`)
-  wait(1s)
-  expect line(tab) == "SULLS" and star_note(tab) == must_start_over
-  lay(tab, "L")
-  tab.reload()
-  expect line(tab) == "SULLSL" and star_note(tab) == must_start_over
+test "the game goes on when nothing can be saved" {
+  tab = open_tab("/")
+  tab.set_storage_full(true)
+  lay(tab, "SD")
+  expect line(tab) == "SULLSLLSD"
+  for box in ["Box 3: Round the Lake", "Box 1: First Climb"] { tab.click(box) }
+  expect line(tab) == "SULLSLLSD"
 }
 
 test "once there's room, any change saves a star that couldn't be, and play in its box saves the rest" {

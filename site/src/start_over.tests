@@ -1,5 +1,5 @@
 import test_tabs { css, open_tab, wait }
-import ../page_helpers {
+import ./page_helpers {
   lay, line, longest_railway, open_helped, save_unheard, saved_line, start_over,
 }
 

@@ -1,6 +1,6 @@
-// Opening a link.
+// What the page does when it's opened at a link.
 import test_tabs { BrowserTab, css, becomes_true, open_tab, wait }
-import ../page_helpers {
+import ./page_helpers {
   copy_link, lay, line, longest_railway, open_helped, save_unheard, saved_line, saved_progress,
 }
 
