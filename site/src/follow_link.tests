@@ -1,7 +1,8 @@
 // What the page does when it's opened at a link.
 import test_tabs { BrowserTab, css, becomes_true, open_tab, wait }
 import ./page_helpers {
-  copy_link, lay, line, longest_railway, open_helped, save_unheard, saved_line, saved_progress,
+  copy_link, lay, line, longest_railway, must_start_over, open_helped, save_unheard, saved_line,
+  saved_progress, star_note,
 }
 
 with test_tabs
@@ -166,6 +167,20 @@ test "a link's question closes unanswered just when another tab changes this box
   lay(other, "L")
   wait(1s)
   expect is_settled(tab) and line(tab) == "SULL" and line(other) == "SULL"
+}
+
+test "a hint in another tab leaves a link's question open, and goes with Replace" {
+  other = open_tab("/?box=round-the-lake&track=SUL&unaided=1")
+  tab = open_tab(to_the_lake)
+  other.click("Get a hint")
+  wait(1s)
+  expect tab.is_visible(question) and line(tab) == "SUL" and other.count(css(".advice")) == 1
+  tab.click("Replace")
+  wait(1s)
+  for it in [tab, other] {
+    expect line(it) == "SULLLL" and it.count(css(".advice")) == 0
+    expect star_note(it) == must_start_over
+  }
 }
 
 test "Replace doesn't lose a newer track that this tab hasn't heard of" {

@@ -44,6 +44,20 @@ test "an older save keeps its track and its tick, and only a box with no track c
   expect star_note(tab) == can_earn
 }
 
+test "an older save's help with no track is cleared by Start over, and that save is never written" {
+  text = `{"open_box":"last-gap","helped":{"last-gap":true}}`
+  tab = open_older_save(text)
+  expect line(tab) == "SLLLUUSDDLLLLLRRLRLL" and star_note(tab) == must_start_over
+  start_over(tab)
+  tab.reload()
+  expect star_note(tab) == can_earn
+  tab.drag("Piece 17, left curve", "Piece 7, straight")
+  tab.reload()
+  expect line(tab) == "SLLLUULSDDLLLLLRRRLL"
+  expect tab.is_visible("Box 2: The Last Gap, finished unaided")
+  expect tab.stored(:local, "mountain-railway") == text
+}
+
 test "a save that makes no sense opens the first box, which can be played and saved" {
   tab = open_older_save(each("", "[", `{"tracks":7}`, `{"open_box":"attic"}`))
   lay(tab, "S")

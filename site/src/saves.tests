@@ -1,12 +1,47 @@
-import test_tabs { css, open_tab, wait }
+import test_tabs { css, open_blank_tab, open_tab, wait }
 import ./levels
 import ./page_helpers {
   lay, line, longest_line, must_start_over, open_helped, save_as_older_page, save_unheard,
-  saved_line, star_note,
+  saved_line, star_note, starred,
 }
 import ./pieces { spell }
 
 with test_tabs
+
+const two_boxes_played: List<(Text, Text)> = [
+  (
+    "mountain-railway/first-climb/line",
+    `{"letters":"SULLSLLSDLLSLL","had_help":false,"replaces":{"is_helped":false}}`,
+  ),
+  ("mountain-railway/first-climb/star", "true"),
+  ("mountain-railway/first-climb/tick", "true"),
+  ("mountain-railway/open-box", `"spiral"`),
+  ("mountain-railway/spiral/help", "true"),
+  (
+    "mountain-railway/spiral/line",
+    `{"letters":"SULL","had_help":false,"replaces":{"is_helped":false}}`,
+  ),
+]
+
+test "play writes exactly these keys and texts" {
+  tab = open_tab("/")
+  for key in ["s", "d", "l", "l", "s", "l", "l"] { tab.press(key) }
+  tab.click("Box 6: The Spiral")
+  for key in ["u", "l", "l", "g"] { tab.press(key) }
+  keys = tab.stored_keys(:local).filter(key => key.starts_with("mountain-railway")).sorted()
+  expect keys == two_boxes_played.map(it => it.0)
+  for (key, text) in two_boxes_played { expect tab.stored(:local, key) == text }
+}
+
+test "a browser that's given just those keys opens with all that they hold" {
+  tab = open_blank_tab()
+  for (key, text) in two_boxes_played { tab.store(:local, key, text) }
+  tab.visit("/")
+  expect tab.texts(css(".brief h2")) == ["The Spiral"]
+  expect line(tab) == "SULL" and star_note(tab) == must_start_over
+  tab.click(starred)
+  expect line(tab) == "SULLSLLSDLLSLL"
+}
 
 test "each box keeps its own track, through a reload too" {
   tab = open_tab("/")

@@ -1,6 +1,7 @@
 import test_tabs { css, open_tab, wait }
 import ./page_helpers {
-  lay, line, longest_railway, open_helped, save_unheard, saved_line, start_over,
+  can_earn, lay, line, longest_railway, must_start_over, open_helped, save_unheard, saved_line,
+  star_note, start_over,
 }
 
 with test_tabs
@@ -83,6 +84,25 @@ test "the question stays open when another tab plays another box" {
   lay(other, "U")
   wait(1s)
   expect tab.is_visible(question)
+}
+
+test "a peek in another tab leaves the question open, and its help comes back with Undo" {
+  (tab, other) = (open_tab("/?box=round-the-lake&track=SUL&unaided=1"), open_tab("/"))
+  tab.click("Start over")
+  other.click("Peek at the lid")
+  wait(1s)
+  expect tab.is_visible(question) and other.count(css(".ghosts-lid")) == 1
+  tab.click(css("dialog button", text: "Start over"))
+  wait(1s)
+  for it in [tab, other] {
+    expect line(it) == "S" and star_note(it) == can_earn and it.count(css(".ghosts-lid")) == 0
+  }
+
+  tab.click("Undo")
+  wait(1s)
+  for it in [tab, other] {
+    expect line(it) == "SUL" and star_note(it) == must_start_over
+  }
 }
 
 test "agreeing doesn't lose a newer track that this tab hasn't heard of" {

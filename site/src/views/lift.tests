@@ -1,7 +1,9 @@
 // What happens to a piece that's lifted in the strip, while other things go on.
 import test_tabs { BrowserTab, css, open_tab, wait }
 import ../keys
-import ../page_helpers { announced, lay, line, must_start_over, save_unheard, saved_line }
+import ../page_helpers {
+  announced, lay, line, must_start_over, save_unheard, saved_line, star_note,
+}
 
 with test_tabs
 
@@ -219,6 +221,42 @@ test "a repair that came during a lift gets the focus from the next F, and not f
   expect tab.is_focused(handle) and tab.is_visible("Mend it")
   tab.press("f")
   expect tab.is_focused("Mend it")
+}
+
+test "a hint that came during a lift gets the focus from neither the cancel nor the next G" {
+  tab = open_tab("/")
+  lift(tab, :space)
+  for key in ["g", "escape"] { tab.press(key) }
+  expect line(tab) == "SULLSLL" and star_note(tab) == must_start_over and tab.is_focused(handle)
+  expect tab.texts(css(".advice p")) == ["This line can still be finished, in 3 ways."]
+  tab.press("g")
+  expect tab.is_focused(handle)
+  tab.press("s")
+  expect line(tab) == "SULLSLLS" and tab.count(css(".advice")) == 0
+}
+
+test "a move in one box doesn't confuse the focus or the announcement in the next" {
+  tab = open_tab("/")
+  lift(tab, :space)
+  drop(tab, :space)
+  expect line(tab) == "SULLLSL"
+  for target in ["Undo", "Box 2: The Last Gap"] { tab.click(target) }
+  tab.press_in("Move Piece 7, straight", "space")
+  for key in ["right", "space"] { tab.press(key) }
+  expect line(tab) == "SLLLUUDSDLLLLLRRLRLL" and tab.is_focused("Move Piece 8, straight")
+  expect announced(tab) == "Dropped Piece 7, straight, 8 of 20 in Pieces."
+}
+
+test "a refused move leaves another piece picked" {
+  tab = open_tab("/")
+  tab.click("Piece 3, left curve")
+  tab.press_in("Move Piece 2, ramp up", "space")
+  for key in ["right", "right", "right", "right", "right", "space"] { tab.press(key) }
+  expect tab.count(css(".refusal p")) == 1 and tab.is_focused("Move Piece 2, ramp up")
+  expect tab.texts(css(".link-piece[aria-pressed=true]")) == ["3"]
+  tab.press("s")
+  expect tab.texts(css(".refusal p")) == ["Piece 5 would hang off the table."]
+  expect line(tab) == "SULLSLL"
 }
 
 test "a refused move is announced with its reason, and the next move as a drop" {
