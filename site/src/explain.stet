@@ -1,7 +1,9 @@
-// Tells the player why a change can't be made, what a repair would achieve, and what a hint found.
+// Tells the player why a change can't be made, what a repair would do, and what a hint found.
 import ./change { Change }
 import ./hint { Hint }
 import ./laid { headroom }
+import ./pieces { Piece }
+import ./swap { Swap, find_move }
 import ./track { Fault, Obstacle, Track }
 
 pub fn explain(change: Change, fault: Fault) -> Text {
@@ -31,6 +33,37 @@ table mishap(obstacle: Obstacle) -> Str {
   :lake    => "be in the lake. Climb a step to bridge it"
 }
 
+// What a repair does. Each swap has an instruction, but the two swaps of a move share theirs.
+pub fn instructions(swaps: [Swap], pieces: [Piece]) -> List<Text> {
+  require swaps.size <= 3  // So there's at most one move.
+
+  var said = swaps.map(swap => instruction(swap, pieces))
+  (taken, added) = find_move(swaps, pieces) else return said
+  (from, to) = (swaps[taken].position(), swaps[added].position())
+
+  // Pieces that go to one place do so in the order that they're named, which a move can jump.
+  for between in taken + 1..added {
+    if swaps[between].position() == to { said[between].add(", just before the moved piece") }
+  }
+
+  place = if to == pieces.size { "the end" } else { "before piece {to + 1}" }
+  said[min(taken, added)] = "Move piece {from + 1}, a {pieces[from].noun}, to {place}"
+  said.remove(max(taken, added))
+  said
+}
+
+// Says what to do to `pieces`, which a player counts from 1.
+fn instruction(swap: Swap, pieces: [Piece]) -> Text {
+  match swap {
+    :insert(at, piece) if at == pieces.size => "Add a {piece.noun} at the end"
+    :insert(at, piece) => "Add a {piece.noun} before piece {at + 1}"
+    :exchange(at, piece) if piece.kind == pieces[at].kind =>
+      "Flip piece {at + 1} to make a {piece.noun}"
+    :exchange(at, piece) => "Swap piece {at + 1} for a {piece.noun}"
+    :remove(at) => "Take out piece {at + 1}, a {pieces[at].noun}"
+  }
+}
+
 pub fn outcome(mended: Track) -> Text {
   var shortcomings = List<Text>()
   (spare, missed) = (mended.spare_total(), mended.missed_stations())
@@ -44,6 +77,14 @@ pub fn outcome(mended: Track) -> Text {
 
   if shortcomings.is_empty() { return "That finishes the railway." }
   "That closes the circuit, but {shortcomings.join(" and ")}."
+}
+
+pub fn nothing_found(broken: Track) -> Str {
+  if broken.is_closed() {
+    return "No swap of up to three pieces gets this circuit nearer to finished."
+  }
+
+  "No swap of up to three pieces closes this gap. Get nearer to the flag, or try another route."
 }
 
 pub fn verdict(hint: Hint) -> Text {

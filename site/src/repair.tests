@@ -95,16 +95,3 @@ test "the repairs are the best for answers that are spoiled at random too" (
   set_time_limit(120s)
   expect_best_repairs(spoiled(levels.all[box % levels.all.size], 2 + changes % 5, seed))
 }
-
-test "instructions count pieces from 1" {
-  swaps: List<Swap> = [
-    :insert(0, :up), :insert(2, :short), :exchange(1, :right), :exchange(1, :down), :remove(0),
-  ]
-  expect swaps.map(swap => swap.instruction(row("SL"))) == [
-    "Add a ramp up before piece 1",
-    "Add a short straight at the end",
-    "Flip piece 2 to make a right curve",
-    "Swap piece 2 for a ramp down",
-    "Take out piece 1, a straight",
-  ]
-}

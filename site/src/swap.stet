@@ -108,27 +108,8 @@ pub spec fn is_sorted(swaps: [Swap]) -> Bool {
   }
 }
 
-// The lines of a repair. There's one for each swap, but the two swaps of a move share theirs.
-pub fn instructions(swaps: [Swap], pieces: [Piece]) -> List<Text> {
-  require swaps.size <= 3  // So there's at most one move.
-
-  var lines = swaps.map(swap => swap.instruction(pieces))
-  (taken, added) = find_move(swaps, pieces) else return lines
-  (from, to) = (swaps[taken].position(), swaps[added].position())
-
-  // Pieces that go to one place do so in the order of their lines, which the move's can jump.
-  for between in taken + 1..added {
-    if swaps[between].position() == to { lines[between].add(", just before the moved piece") }
-  }
-
-  place = if to == pieces.size { "the end" } else { "before piece {to + 1}" }
-  lines[min(taken, added)] = "Move piece {from + 1}, a {pieces[from].noun}, to {place}"
-  lines.remove(max(taken, added))
-  lines
-}
-
 // Which of the swaps takes out a piece, and which adds it again.
-fn find_move(swaps: [Swap], pieces: [Piece]) -> (Size, Size)? {
+pub fn find_move(swaps: [Swap], pieces: [Piece]) -> (Size, Size)? {
   claim if result is some((taken, added)) { is_move(swaps[taken], swaps[added], pieces) }
 
   // No move is missed, and neither swap has a partner that comes earlier.
@@ -150,18 +131,6 @@ fn find_move(swaps: [Swap], pieces: [Piece]) -> (Size, Size)? {
   none
 }
 
-spec fn is_move(out: Swap, back: Swap, pieces: [Piece]) -> Bool {
+pub spec fn is_move(out: Swap, back: Swap, pieces: [Piece]) -> Bool {
   out is :remove(from) and back is :insert(_, piece) and pieces.get(from) == piece
-}
-
-// Says what to do to `pieces`, which a player counts from 1.
-pub fn Swap.instruction(self, pieces: [Piece]) -> Text {
-  match self {
-    :insert(at, piece) if at == pieces.size => "Add a {piece.noun} at the end"
-    :insert(at, piece) => "Add a {piece.noun} before piece {at + 1}"
-    :exchange(at, piece) if piece.kind == pieces[at].kind =>
-      "Flip piece {at + 1} to make a {piece.noun}"
-    :exchange(at, piece) => "Swap piece {at + 1} for a {piece.noun}"
-    :remove(at) => "Take out piece {at + 1}, a {pieces[at].noun}"
-  }
 }

@@ -1,10 +1,9 @@
 // Help for a player who's stuck: hints, the search for repairs, and the picture on the lid.
 import icons { Icon }
-import ../explain { outcome, verdict }
+import ../explain { instructions, nothing_found, outcome, verdict }
 import ../game
 import ../hint { Hint }
 import ../repair { Repair }
-import ../swap { instructions }
 import ./strip
 
 pub view Workshop() {
@@ -20,7 +19,7 @@ pub view Workshop() {
       <button class="primary" on.click={game.find_repairs()}>
         <Icon name={icons.wrench}/>"Find a repair"
       </button>
-      if game.repairs is not none { <p class="no-repair">{nothing_found()}</p> }
+      if game.repairs is not none { <p class="no-repair">{nothing_found(game.railway)}</p> }
       <button aria-pressed={game.shows_lid} on.click={game.toggle_lid()}>
         <Icon name={icons.eye}/>"Peek at the lid"
       </button>
@@ -52,28 +51,20 @@ view Advice(hint: Hint) {
   </div>
 }
 
-fn nothing_found() -> Str {
-  if game.railway.is_closed() {
-    return "No swap of up to three pieces gets this circuit nearer to finished."
-  }
-
-  "No swap of up to three pieces closes this gap. Get nearer to the flag, or try another route."
-}
-
 view Suggestion(repair: Repair) {
   // As with a hint, a lifted piece keeps the focus.
   var takes_focus = not strip.is_lifting
   live count = game.repairs?.size else 0
-  live lines = instructions(repair.swaps, game.railway.pieces)
+  live said = instructions(repair.swaps, game.railway.pieces)
 
   <div class="suggestion">
     <h4>
       if @count == 1 { "A repair" } else { "Repair {game.repair_index + 1} of {@count}" }
     </h4>
     <ul>
-      for i, line in @lines key i { <li>{line}</li> }
+      for i, instruction in @said key i { <li>{instruction}</li> }
     </ul>
-    if @lines.size > 1 {
+    if @said.size > 1 {
       <small>"These are made together. The numbers are those on the table now."</small>
     }
     <p>{outcome(repair.mended)}</p>

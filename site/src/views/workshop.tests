@@ -133,7 +133,7 @@ test "a circuit that can't be bettered isn't said to have a gap" {
     == ["No swap of up to three pieces gets this circuit nearer to finished."]
 }
 
-test "a repair that moves a piece says so in one line" {
+test "a repair that moves a piece says so in one instruction" {
   tab = open_tab("/")
   for target in ["Box 2: The Last Gap", "Find a repair"] { tab.click(target) }
   expect tab.texts(css(".suggestion :is(li, small, p)"))
@@ -148,7 +148,7 @@ test "a repair can move a piece to the end" {
   expect tab.texts(css(".suggestion li")) == ["Move piece 13, a ramp down, to the end"]
 }
 
-test "a repair with several lines says that they're made together" {
+test "a repair with several instructions says that they're made together" {
   tab = open_helped("first-climb", "SULLSLLSDLLLS")
   tab.click("Find a repair")
   expect tab.texts(css(".suggestion :is(li, small, p)")) == [
@@ -159,7 +159,7 @@ test "a repair with several lines says that they're made together" {
   ]
 }
 
-test "where a new piece and a moved one go to one place, the lines say which comes first" {
+test "where a new piece and a moved one go to one place, the repair says which comes first" {
   tab = open_helped("first-climb", "SULLLSLLSLSLL")
   for target in ["Find a repair", "Another"] { tab.click(target) }
   expect tab.texts(css(".suggestion li")) == [
