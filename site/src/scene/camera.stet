@@ -1,7 +1,8 @@
 // Turns solids into SVG paths, as they'd look from some side of the table.
 import ../level { Circle }
 import ../vector { Vector, toward }
-import ./solid { Color, Mark, Solid }
+import ./color { Color }
+import ./solid { Mark, Solid }
 
 // In degrees. With no turn, north is away from the viewer, and a tilt of 90 looks straight down.
 pub data Viewpoint { turn: F64 = -15.0, tilt: F64 = 40.0 }

@@ -1,4 +1,5 @@
-import ./solid { hsl, ring }
+import ./color { hsl }
+import ./solid { ring }
 
 const tabletop = Circle { x: 10, y: 20, radius: 35 }
 

@@ -5,7 +5,8 @@ import ../centerline { step }
 import ../level { Circle, Level, station_reach }
 import ../track { Track }
 import ../vector { Vector, toward }
-import ./solid { Color, Mark, Solid, block, cone, hsl, lit_face, ring }
+import ./color { Color, hsl }
+import ./solid { Mark, Solid, block, cone, lit_face, ring }
 import ./station_model
 
 const snow = hsl(205, 45, 99)

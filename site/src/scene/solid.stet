@@ -2,22 +2,7 @@
 import math { tau }
 import ../centerline { Frame }
 import ../vector { Vector, toward }
-
-pub data Color { hue: Int, saturation: Int, lightness: Int }
-
-pub fn hsl(hue: Int, saturation: Int, lightness: Int) -> Color {
-  Color { hue, saturation, lightness }
-}
-
-// Track and stations share a color for each height, so that a player can match them by eye.
-pub table height_color(height: Int) -> Color {
-  0    => hsl(38, 58, 76)
-  1    => hsl(42, 92, 62)
-  2    => hsl(16, 85, 66)
-  3    => hsl(318, 48, 70)
-  4    => hsl(222, 72, 72)
-  else => hsl(180, 45, 70)
-}
+import ./color { Color }
 
 pub type Mark =
   // A face can be seen from the side where its corners run counterclockwise.

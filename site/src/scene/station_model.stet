@@ -2,9 +2,8 @@
 import ../centerline { Frame, step }
 import ../level { Station }
 import ../vector { Vector }
-import ./solid {
-  Color, Mark, Solid, block, height_color, hsl, lit_face, rectangle, ring, walls, windows,
-}
+import ./color { Color, height_color, hsl }
+import ./solid { Mark, Solid, block, lit_face, rectangle, ring, walls, windows }
 
 const plaster = hsl(42, 60, 96)
 

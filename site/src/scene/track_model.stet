@@ -4,7 +4,8 @@ import ../laid { Laid }
 import ../pose { start }
 import ../track { Track }
 import ../vector { Vector }
-import ./solid { Color, Mark, Solid, height_color, hsl, rectangle, walls }
+import ./color { Color, height_color, hsl }
+import ./solid { Mark, Solid, rectangle, walls }
 
 // How far the rails are above the height that a piece stands at.
 pub const deck = 1.2

@@ -2,7 +2,8 @@
 import ../centerline { Frame, step }
 import ../ride { Route }
 import ../vector { Vector }
-import ./solid { Color, Mark, Solid, block, hsl, lit_face, prism, rectangle, ring, windows }
+import ./color { Color, hsl }
+import ./solid { Mark, Solid, block, lit_face, prism, rectangle, ring, windows }
 import ./track_model { deck }
 
 const car_spacing = 10.0

@@ -49,12 +49,12 @@ view Smoke(camera: Camera) {
 // A face has a thin edge of its own color, which hides the seam between it and the next.
 view Painted(sprite: Sprite) {
   for i, shape in sprite.shapes key i {
-    color = shape.color
+    color = shape.color.css()
     <path
       d={shape.path}
-      fill="hsl({color.hue} {color.saturation}% {color.lightness}%)"
+      fill="{color}"
       fill-opacity={if shape.width is none { 1 } else { 0 }}
-      stroke="hsl({color.hue} {color.saturation}% {color.lightness}%)"
+      stroke="{color}"
       stroke-width={shape.width else 0.6}
     />
   }

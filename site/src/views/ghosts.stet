@@ -2,8 +2,8 @@
 import ../laid { Laid }
 import ../pieces { Piece }
 import ../scene/camera { Camera }
+import ../scene/color { height_color }
 import ../scene/label { Label }
-import ../scene/solid { height_color }
 import ../scene/track_model { deck, outline }
 import ../track { Track, lay_out }
 
@@ -27,8 +27,7 @@ pub view Ghosts(plan: Plan, camera: Camera) {
     for i, laid in plan.laid key i {
       edge = camera.outline(outline(laid))
       if plan.tone == :lid {
-        color = height_color(laid.high())
-        <path d={edge} fill="hsl({color.hue} {color.saturation}% {color.lightness}%)"/>
+        <path d={edge} fill="{height_color(laid.high()).css()}"/>
       } else {
         <path d={edge}/>
       }

@@ -2,7 +2,7 @@
 import icons { Icon }
 import ../game
 import ../gap { Gap, measure }
-import ../scene/solid { height_color }
+import ../scene/color { height_color }
 import ../train
 import ./ticket { Ticket }
 import ./workshop { Workshop }
@@ -64,10 +64,9 @@ view Goals() {
       "Lay every piece " <small>"{game.railway.pieces.size} of {@level.stock.total()}"</small>
     </Goal>
     for station in @level.stations {
-      color = height_color(station.height)
       <Goal is_met={game.railway.serves(station)}>
         "Pass {station.name} "
-        <small style.background-color="hsl({color.hue} {color.saturation}% {color.lightness}%)">
+        <small style.background-color="{height_color(station.height).css()}">
           "height {station.height}"
         </small>
       </Goal>

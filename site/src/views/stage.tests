@@ -3,7 +3,7 @@ import ../levels
 import ../page_helpers { lay, open_helped }
 import ../pieces { Piece }
 import ../scene/camera { Camera, Viewpoint }
-import ../scene/solid { height_color }
+import ../scene/color { height_color }
 import ../scene/track_model
 import ../track { lay_out }
 import ./tray { label }
@@ -129,10 +129,8 @@ test "a station's ring is drawn 17 cm from its middle" {
   expect (tab.attribute(css(".reach"), "d") else "").starts_with("M350.0 ")
 }
 
-fn tint(height: Int) -> Text {
-  color = height_color(height)
-  "[fill='hsl({color.hue} {color.saturation}% {color.lightness}%)']"
-}
+// The page adds "ff" to a color, for fully opaque.
+fn tint(height: Int) -> Text { "[fill='{height_color(height).css()}ff']" }
 
 test "the lid has each station's color beside that station" {
   tab = open_helped("summit", "SS")

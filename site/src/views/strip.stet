@@ -3,7 +3,7 @@ import extra/sortable
 import ../explain { explain }
 import ../game
 import ../laid { Laid }
-import ../scene/solid { height_color }
+import ../scene/color { height_color }
 import ./piece_icon { PieceIcon }
 
 data Link { id: Int, at: Size, laid: Laid }
@@ -112,8 +112,6 @@ view Pieces() {
 }
 
 view LinkButton(link: Link) {
-  color = height_color(link.laid.high())
-
   <button
     id="piece-{link.at + 1}"
     class="plain link-piece"
@@ -121,7 +119,7 @@ view LinkButton(link: Link) {
     aria-label={link.name()}
     aria-description={if game.is_astray(link.at) { some("Crossed out by the hint") } else { none }}
     aria-pressed={game.selected == link.at}
-    style.background-color="hsl({color.hue} {color.saturation}% {color.lightness}%)"
+    style.background-color="{height_color(link.laid.high()).css()}"
     on.click={game.toggle_selection(link.at)}
   >
     <PieceIcon piece={link.laid.piece}/>
