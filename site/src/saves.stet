@@ -15,55 +15,31 @@ pub helper store(on.news) {
 
   live open_box = storage.slot("mountain-railway/open-box", "")
 
-  // A slot can't be made in a loop or kept in a list, so a new box needs a line in each list here.
-  live box_1 = box_slots(levels.all[0].id, on.news: on.news())
-  live box_2 = box_slots(levels.all[1].id, on.news: on.news())
-  live box_3 = box_slots(levels.all[2].id, on.news: on.news())
-  live box_4 = box_slots(levels.all[3].id, on.news: on.news())
-  live box_5 = box_slots(levels.all[4].id, on.news: on.news())
-  live box_6 = box_slots(levels.all[5].id, on.news: on.news())
-  live box_7 = box_slots(levels.all[6].id, on.news: on.news())
-
-  live boxes: List<SavedBox> = [
-    @box_1.value,
-    @box_2.value,
-    @box_3.value,
-    @box_4.value,
-    @box_5.value,
-    @box_6.value,
-    @box_7.value,
-  ]
+  // Slots can't be made in a loop or kept in a list, so the boxes are a chain, held by its end.
+  live box_1 = box_slots(levels.all[0].id, none, on.news: on.news())
+  live box_2 = box_slots(levels.all[1].id, @box_1, on.news: on.news())
+  live box_3 = box_slots(levels.all[2].id, @box_2, on.news: on.news())
+  live box_4 = box_slots(levels.all[3].id, @box_3, on.news: on.news())
+  live box_5 = box_slots(levels.all[4].id, @box_4, on.news: on.news())
+  live box_6 = box_slots(levels.all[5].id, @box_5, on.news: on.news())
+  live boxes = box_slots(levels.all[6].id, @box_6, on.news: on.news())
 
   pub live progress = saved_progress()
-  pub live stars = @older_stars.value.and_saved(@boxes.filter(it => it.has_star).map(it => it.box))
+
+  pub live stars =
+    @older_stars.value.and_saved(@boxes.all().filter(it => it.has_star).map(it => it.box))
 
   fn saved_progress() -> Progress {
     var all = copy @older.value
     if @open_box.found is some(box) { all.open_box = box }
-    for box in @boxes { box.lay_over(edit all) }
+    for box in @boxes.all() { box.lay_over(edit all) }
     all
   }
 
   pub fn read_again() {
     @older.read_again()
     @open_box.read_again()
-    @box_1.read_again()
-    @box_2.read_again()
-    @box_3.read_again()
-    @box_4.read_again()
-    @box_5.read_again()
-    @box_6.read_again()
-    @box_7.read_again()
-  }
-
-  fn change_boxes(make_change: fn(edit SavedBox)) {
-    @box_1.change(make_change)
-    @box_2.change(make_change)
-    @box_3.change(make_change)
-    @box_4.change(make_change)
-    @box_5.change(make_change)
-    @box_6.change(make_change)
-    @box_7.change(make_change)
+    @boxes.read_again()
   }
 
   // Makes the change to the newest progress, and writes just the parts that it changed.
@@ -72,23 +48,24 @@ pub helper store(on.news) {
     var now = copy @progress
     make_change(edit now)
     update(@open_box, now.open_box)
-    change_boxes((edit saved) => saved.keep(now, @older.value))
+    @boxes.change((edit saved) => saved.keep(now, @older.value))
   }
 
   pub fn award_star(track: Track) {
     var earned = copy @stars
     earned.award(track, @progress)
-    change_boxes((edit saved) => if earned.has(saved.box) { saved.has_star = true })
+    @boxes.change((edit saved) => if earned.has(saved.box) { saved.has_star = true })
   }
 }
 
-helper box_slots(box: Str, on.news) {
+// One box's keys. Each `pub fn` deals with all the earlier boxes, and then with this one.
+helper box_slots(box: Str, earlier: box_slots?, on.news) {
   live line = storage.slot<Line?>("mountain-railway/{box}/line", none, on.outside_change: on.news())
   live help = storage.slot("mountain-railway/{box}/help", false, on.outside_change: on.news())
   live tick = storage.slot("mountain-railway/{box}/tick", false)
   live star = storage.slot("mountain-railway/{box}/star", false)
 
-  pub live value = SavedBox {
+  live value = SavedBox {
     box,
     line: @line.value,
     has_had_help: @help.value,
@@ -96,7 +73,12 @@ helper box_slots(box: Str, on.news) {
     has_star: @star.value,
   }
 
+  pub fn all() -> List<SavedBox> {
+    if earlier is some(boxes) { boxes.all() + [@value] } else { [@value] }
+  }
+
   pub fn read_again() {
+    if earlier is some(boxes) { boxes.read_again() }
     @line.read_again()
     @help.read_again()
     @tick.read_again()
@@ -104,6 +86,7 @@ helper box_slots(box: Str, on.news) {
   }
 
   pub fn change(make_change: fn(edit SavedBox)) {
+    if earlier is some(boxes) { boxes.change(make_change) }
     var now = copy @value
     make_change(edit now)
 
