@@ -1,5 +1,6 @@
 // What the page does when it's opened at a link.
 import test_tabs { BrowserTab, css, becomes_true, open_tab, wait }
+import ./levels
 import ./page_helpers {
   copy_link, lay, line, longest_railway, must_start_over, open_helped, save_unheard, saved_line,
   saved_progress, star_note,
@@ -26,7 +27,8 @@ test "a copied link gives the same track in a browser with nothing saved" {
 test "a link's track is saved as one step to undo, and a reload doesn't lay it again" {
   tab = open_tab("/?box=spiral&track=SULL")
   expect table(tab) == "The Spiral: SULL" and is_settled(tab) and not tab.is_visible(complaint)
-  expect saved_line(tab, "spiral") == "SULL" and saved_progress(tab).tracks.size == 1
+  expect saved_line(tab, "spiral") == "SULL"
+  expect levels.all.count(level => saved_line(tab, level.id) is not none) == 1
   tab.click("Undo")
   expect line(tab) == "S" and tab.is_disabled("Undo")
   tab.click("Redo")

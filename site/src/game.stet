@@ -4,15 +4,18 @@ import widgets/dialog
 import ./bench { Bench, Cursor, Refusal }
 import ./change { Change }
 import ./level { Level }
+import ./levels
 import ./link { Link }
 import ./pieces { Piece }
 import ./progress { Progress, opening }
 import ./saves
 import ./track { Track, build }
 
+const box_ids = levels.all.map(level => level.id)
+
 live saved = saves.store(on.news: follow_other_tab())
-pub live finished_boxes = @saved.progress.finished
-pub live starred_boxes = @saved.stars
+pub live finished_boxes = box_ids.filter(id => @saved.progress.of(id).has_tick)
+pub live starred_boxes = box_ids.filter(id => @saved.progress.of(id).has_star)
 
 // A track to undo or redo. If it had help, that comes back with it.
 pub data Step { track: Track, had_help: Bool }
@@ -42,12 +45,12 @@ pub fn stop_considering(piece: Piece) {
 }
 
 fn saved_bench(progress: Progress, level: Level) -> Bench {
-  Bench(progress.track_for(level), progress.is_helped(level.id))
+  Bench(progress.track_for(level), progress.of(level.id).is_helped)
 }
 
 pub fn open_box(level: Level) {
   if level.id == @railway.level.id { return }
-  @saved.change(progress => progress.open_box = level.id)
+  @saved.change(progress => progress.open(level))
   load(saved_bench(@saved.progress, level))
 }
 
@@ -85,7 +88,7 @@ fn change_to(track: Track) {
   next = @current.followed_by(track)
   @saved.change(progress => progress.record(track, next.is_helped))
   @current = next
-  if @saved.progress.is_helped(track.level.id) { @current.count_as_helped() }
+  if @saved.progress.of(track.level.id).is_helped { @current.count_as_helped() }
   if track.is_finished() { @saved.award_star(track) }
 }
 

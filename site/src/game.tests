@@ -3,6 +3,7 @@ import json
 import random
 import test_tabs { BrowserTab, css, open_tab, wait }
 import ./levels
+import ./older_saves { OlderSave }
 import ./page_helpers { can_earn, line, must_start_over, save_as_older_page, star_note }
 import ./pieces { row, spell }
 import ./repair
@@ -162,7 +163,7 @@ fn play_on(tab: BrowserTab, move: Move, player: Player) {
 fn expect_same_as_model(moves: [(Seat, Move)]) -> ignorable Kept {
   tracks = Map.of([0, 1], box => (levels.all[box].id, nearly_done[box]))
   first = open_tab("/")
-  save_as_older_page(first, json.encode(Progress { tracks }))
+  save_as_older_page(first, json.encode(OlderSave { tracks }))
   tabs = [first, open_tab("/")]
   var kept = Kept {}, players = [Player {}, Player {}]
   for (seat, move) in moves {

@@ -11,7 +11,7 @@ with test_tabs
 const any_help = ".advice, .astray, .suggestion, .ghosts-lid, .ghosts-mended"
 
 fn is_helped(tab: BrowserTab, box: Str = "first-climb") -> Bool {
-  saved_progress(tab).is_helped(box)
+  saved_progress(tab).of(box).is_helped
 }
 
 test "each kind of help counts for its own box, which can then start over from its opening" {

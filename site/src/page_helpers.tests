@@ -2,9 +2,12 @@ import json
 import test_tabs { BoundingBox, BrowserTab, css, open_blank_tab }
 import url
 import ./levels
+import ./older_saves { Older, OlderSave }
 import ./pieces { Piece, row, spell }
 import ./progress { Progress }
-import ./saved_box { Line, SavedBox }
+import ./saved_box { SavedBox, SavedTrack }
+import ./saves { progress_in }
+import ./track { build }
 import ./views/tray { label }
 
 // What the note about the star can say. A box that has its star has no note.
@@ -22,7 +25,7 @@ pub const longest_line = longest_railway[..35]
 // Opens the page on this track, in a box that's helped. The track comes in a save from before there
 // were stars, so it needn't keep the rules, and there's nothing to undo.
 pub fn open_helped(box: Str, letters: Str) -> BrowserTab {
-  var save = Progress { open_box: box }
+  var save = OlderSave { open_box: box }
   save.tracks[box] = letters
   open_older_save(json.encode(save))
 }
@@ -41,49 +44,45 @@ pub fn save_as_older_page(tab: BrowserTab, text: Str, is_heard: Bool = true) {
 
 // Saves a track as another tab would, in the moment before this one hears of it.
 pub fn save_unheard(tab: BrowserTab, box: Str, letters: Str) {
-  change_unheard(tab, progress => progress.tracks[box] = letters)
+  level = levels.all.first_where(it => it.id == box) else panic("there's no such box")
+  track = build(level, row(letters))
+  change_unheard(tab, progress => progress.record(track, false))
 }
 
 // Changes any box's track or help, in the moment before this tab hears of it.
 pub fn change_unheard(tab: BrowserTab, change: fn(edit Progress)) {
-  var progress = saved_progress(tab)
-  change(edit progress)
+  was = saved_progress(tab)
+  var now = copy was
+  change(edit now)
   for level in levels.all {
-    var saved = saved_box(tab, level.id)
-    saved.keep(progress, older_save(tab))
-    for (part, text) in [("line", json.encode(saved.line)), ("help", "{saved.has_had_help}")] {
-      tab.store(:local, "mountain-railway/{level.id}/{part}", text, is_heard: false)
+    box = level.id
+    saved = saved_box(tab, box).updated(was.of(box), now.of(box), older(tab).of(box))
+    for (part, text) in [("line", json.encode(saved.track)), ("help", "{saved.has_had_help}")] {
+      tab.store(:local, "mountain-railway/{box}/{part}", text, is_heard: false)
     }
   }
 }
 
-fn older_save(tab: BrowserTab) -> Progress {
-  json.decode<Progress>(tab.stored(:local, "mountain-railway") else return Progress {})
+fn older(tab: BrowserTab) -> Older {
+  Older { save: json.decode<OlderSave>(tab.stored(:local, "mountain-railway") else "\{}") }
 }
 
 fn saved_box(tab: BrowserTab, box: Str) -> SavedBox {
   SavedBox {
     box,
-    line: json.decode<Line?>(tab.stored(:local, "mountain-railway/{box}/line") else "null"),
+    track: json.decode<SavedTrack?>(tab.stored(:local, "mountain-railway/{box}/line") else "null"),
     has_had_help: tab.stored(:local, "mountain-railway/{box}/help") == "true",
     has_tick: tab.stored(:local, "mountain-railway/{box}/tick") == "true",
+    has_star: tab.stored(:local, "mountain-railway/{box}/star") == "true",
   }
 }
 
 pub fn saved_progress(tab: BrowserTab) -> Progress {
-  var progress = older_save(tab)
-  if tab.stored(:local, "mountain-railway/open-box") is some(text) {
-    progress.open_box = json.decode<Text>(text)
-  }
-
-  for level in levels.all { saved_box(tab, level.id).lay_over(edit progress) }
-  progress
+  open_box = tab.stored(:local, "mountain-railway/open-box").map(text => json.decode<Text>(text))
+  progress_in(open_box, levels.all.map(level => saved_box(tab, level.id)), older(tab))
 }
 
-pub fn saved_line(tab: BrowserTab, box: Str) -> Text? {
-  progress = saved_progress(tab)
-  progress.tracks.get(box)
-}
+pub fn saved_line(tab: BrowserTab, box: Str) -> Text? { saved_progress(tab).of(box).letters }
 
 pub fn lay(tab: BrowserTab, letters: Str) {
   for piece in row(letters) { tab.click(label(piece)) }

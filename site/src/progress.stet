@@ -1,69 +1,87 @@
-// What the browser remembers between visits.
-import json { Json }
+// What the player has done in every box. saves.stet keeps it from one visit to the next.
 import ./level { Level }
 import ./levels
 import ./pieces { parse, spell }
-import ./track { Track, build }
+import ./track { Track, build, is_railway }
 
-// Boxes are named by their ids, and a track is kept as its letters. Older pages saved this whole,
-// and saved_box.stet now splits it up.
-pub data Progress {
-  open_box: Text = "",
-  tracks: Map<Text, Text> = Map(),
-  finished: List<Text> = [],
-  // Older saves lack this, so read it with `is_helped`.
-  helped: Map<Text, Bool> = Map(),
+pub data BoxProgress {
+  // The box's track, or none if it has never been played.
+  letters: Text? = none,
+  is_helped: Bool = false,
+  has_tick: Bool = false,
+  has_star: Bool = false,
 }
 
-pub Progress is Json
+// Boxes are named by their levels' ids.
+pub type Progress { pub readonly open_box: Text, boxes: Map<Text, BoxProgress> }
+  // A tick or a star is kept for good.
+  claim every method {
+    every id: Text { keeps_awards((old self).of(id), @of(id)) }
+  }
 
-// There's no telling how an older save's track was built, so it counts as helped.
-pub fn Progress.is_helped(self, box: Str) -> Bool { @helped.get(box) else @tracks.has(box) }
+spec fn keeps_awards(was: BoxProgress, now: BoxProgress) -> Bool {
+  (now.has_tick or not was.has_tick) and (now.has_star or not was.has_star)
+}
+
+pub fn Progress.new(open_box: Str, take boxes: Map<Text, BoxProgress>) -> Progress {
+  Progress { open_box, boxes }
+}
+
+pub fn Progress.of(self, box: Str) -> BoxProgress { @boxes.get(box) else BoxProgress {} }
+
+spec fn differ_only_in(box: Str, a: Progress, b: Progress) -> Bool {
+  every id: Text { id == box or a.of(id) == b.of(id) }
+}
+
+pub fn Progress.open(edit self, level: Level) { @open_box = level.id }
 
 pub fn Progress.record(edit self, track: Track, had_help: Bool) {
-  // Taking a railway apart, or playing another box, never loses a tick.
-  claim every id in old @finished { @finished.has(id) }
-
-  // A box earns its tick just by being finished.
   spec box = track.level.id
-  claim every id: Text {
-    @finished.has(id) == ((old @finished).has(id) or (id == box and track.is_finished()))
-  }
+  spec was = (old self).of(box)
 
-  // The track is filed under its own box, and no other box's is touched.
-  claim @open_box == box and @tracks.get(box) == spell(track.pieces)
-  claim every id: Text { id == box or @tracks.get(id) == (old @tracks).get(id) }
+  // The track is filed under its own box, and no other box is touched.
+  claim @open_box == box and @of(box).letters == spell(track.pieces)
+  claim differ_only_in(box, self, old self)
+
+  // A box earns its tick just by being finished. Its star is left to `award_star`.
+  claim @of(box).has_tick == (was.has_tick or track.is_finished())
+  claim @of(box).has_star == was.has_star
 
   // Help that any tab has had still counts, and saving a track isn't help in itself.
-  claim every id: Text {
-    @is_helped(id) == ((old self).is_helped(id) or (id == box and had_help))
-  }
+  claim @of(box).is_helped == (was.is_helped or had_help)
 
-  @helped[track.level.id] = had_help or @is_helped(track.level.id)
-  @open_box = track.level.id
-  @tracks[track.level.id] = spell(track.pieces)
-  if track.is_finished() { @finished.push_unique(track.level.id) }
+  @open(track.level)
+  edit played = @boxes.get_or_insert(track.level.id, BoxProgress {})
+  played.letters = spell(track.pieces)
+  if had_help { played.is_helped = true }
+  if track.is_finished() { played.has_tick = true }
 }
 
 pub fn Progress.record_help(edit self, box: Str) {
-  claim every id: Text { @is_helped(id) == (id == box or (old self).is_helped(id)) }
-  claim identical(self, Progress { ..old self, helped: @helped })
+  claim @of(box) == BoxProgress { ..(old self).of(box), is_helped: true }
+  claim differ_only_in(box, self, old self) and @open_box == old @open_box
 
-  @helped[box] = true
+  @boxes.get_or_insert(box, BoxProgress {}).is_helped = true
+}
+
+pub fn Progress.award_star(edit self, track: Track) {
+  spec box = track.level.id
+  spec was = (old self).of(box)
+  spec has_star = was.has_star or (is_railway(track) and not was.is_helped)
+  claim @of(box) == BoxProgress { ..was, has_star }
+  claim differ_only_in(box, self, old self)
+
+  edit played = @boxes.get_or_insert(track.level.id, BoxProgress {})
+  if track.is_finished() and not played.is_helped { played.has_star = true }
 }
 
 pub fn Progress.start_over(edit self, level: Level) {
-  claim every id: Text {
-    @is_helped(id) == (id != level.id and (old self).is_helped(id))
-  }
-
-  // Nothing that was built with help is left in the box, and nothing else is lost.
-  claim @tracks.get(level.id) == spell(level.opening)
-  claim every id: Text { id == level.id or @tracks.get(id) == (old @tracks).get(id) }
-  claim every id in old @finished { @finished.has(id) }
+  // Nothing that was built with help is left in the box, and no other box is touched.
+  claim @of(level.id).letters == spell(level.opening) and not @of(level.id).is_helped
+  claim differ_only_in(level.id, self, old self)
 
   @record(opening(level), false)
-  @helped[level.id] = false
+  @boxes[level.id].is_helped = false
 }
 
 pub fn Progress.open_level(self) -> Level {
@@ -77,7 +95,7 @@ pub fn Progress.track_for(self, level: Level) -> Track {
   // A saved track that keeps the rules is never thrown away.
   claim every saved: Track {
     if identical(saved.level, level)
-        and @tracks.get(level.id) is some(text)
+        and @of(level.id).letters is some(text)
         and parse(text) == saved.pieces {
       result.pieces == saved.pieces
     }
@@ -86,14 +104,14 @@ pub fn Progress.track_for(self, level: Level) -> Track {
   // One that breaks a rule keeps every piece that it can.
   claim every kept: Track {
     if identical(kept.level, level)
-        and @tracks.get(level.id) is some(text)
+        and @of(level.id).letters is some(text)
         and parse(text) is some(saved)
         and saved.starts_with(kept.pieces) {
       saved.starts_with(result.pieces) and result.pieces.size >= kept.pieces.size
     }
   }
 
-  letters = @tracks.get(level.id) else return opening(level)
+  letters = @of(level.id).letters else return opening(level)
   pieces = parse(letters) else return opening(level)
   for size in reverse 0..=min(pieces.size, level.stock.total()) {
     invariant every kept: Track {

@@ -2,17 +2,14 @@
 import json { Json }
 import storage
 import ./levels
+import ./older_saves { Older, older_slots }
 import ./progress { Progress }
-import ./saved_box { Line, SavedBox }
-import ./stars { Stars }
+import ./saved_box { SavedBox, SavedTrack }
 import ./track { Track }
 
 // `on.news` runs when another tab has changed a track, or a box's help.
 pub helper store(on.news) {
-  // Older pages saved every box under these two keys, which are only read now.
-  live older = storage.slot("mountain-railway", Progress {}, on.outside_change: on.news())
-  live older_stars = storage.slot("mountain-railway-stars", Stars())
-
+  live older = older_slots(on.news: on.news())
   live open_box = storage.slot("mountain-railway/open-box", "")
 
   // Slots can't be made in a loop or kept in a list, so the boxes are a chain, held by its end.
@@ -24,17 +21,7 @@ pub helper store(on.news) {
   live box_6 = box_slots(levels.all[5].id, @box_5, on.news: on.news())
   live boxes = box_slots(levels.all[6].id, @box_6, on.news: on.news())
 
-  pub live progress = saved_progress()
-
-  pub live stars =
-    @older_stars.value.and_saved(@boxes.all().filter(it => it.has_star).map(it => it.box))
-
-  fn saved_progress() -> Progress {
-    var all = copy @older.value
-    if @open_box.found is some(box) { all.open_box = box }
-    for box in @boxes.all() { box.lay_over(edit all) }
-    all
-  }
+  pub live progress = progress_in(@open_box.found, @boxes.all(), @older.value)
 
   pub fn read_again() {
     @older.read_again()
@@ -45,29 +32,47 @@ pub helper store(on.news) {
   // Makes the change to the newest progress, and writes just the parts that it changed.
   pub fn change(make_change: fn(edit Progress)) {
     read_again()
-    var now = copy @progress
+    was = copy @progress
+    var now = copy was
     make_change(edit now)
     update(@open_box, now.open_box)
-    @boxes.change((edit saved) => saved.keep(now, @older.value))
+    @boxes.change(saved => {
+      saved.updated(was.of(saved.box), now.of(saved.box), @older.value.of(saved.box))
+    })
   }
 
   pub fn award_star(track: Track) {
-    var earned = copy @stars
-    earned.award(track, @progress)
-    @boxes.change((edit saved) => if earned.has(saved.box) { saved.has_star = true })
+    var now = copy @progress
+    now.award_star(track)
+    @boxes.change(saved => SavedBox { ..saved, has_star: now.of(saved.box).has_star })
   }
+}
+
+pub fn progress_in(open_box: Text?, boxes: [SavedBox], older: Older) -> Progress {
+  // A box is read from its own parts, whatever the other boxes' hold.
+  claim every saved in boxes {
+    if every other in boxes { other.box != saved.box or other == saved } {
+      result.of(saved.box) == older.added_to(saved)
+    }
+  }
+
+  by_id = Map.of(boxes, saved => (saved.box, older.added_to(saved)))
+  Progress(open_box else older.save.open_box, by_id)
 }
 
 // One box's keys. Each `pub fn` deals with all the earlier boxes, and then with this one.
 helper box_slots(box: Str, earlier: box_slots?, on.news) {
-  live line = storage.slot<Line?>("mountain-railway/{box}/line", none, on.outside_change: on.news())
+  // Players' saves use this key, so it keeps the page's own word for a track.
+  live track =
+    storage.slot<SavedTrack?>("mountain-railway/{box}/line", none, on.outside_change: on.news())
+
   live help = storage.slot("mountain-railway/{box}/help", false, on.outside_change: on.news())
   live tick = storage.slot("mountain-railway/{box}/tick", false)
   live star = storage.slot("mountain-railway/{box}/star", false)
 
   live value = SavedBox {
     box,
-    line: @line.value,
+    track: @track.value,
     has_had_help: @help.value,
     has_tick: @tick.value,
     has_star: @star.value,
@@ -79,21 +84,20 @@ helper box_slots(box: Str, earlier: box_slots?, on.news) {
 
   pub fn read_again() {
     if earlier is some(boxes) { boxes.read_again() }
-    @line.read_again()
+    @track.read_again()
     @help.read_again()
     @tick.read_again()
     @star.read_again()
   }
 
-  pub fn change(make_change: fn(edit SavedBox)) {
-    if earlier is some(boxes) { boxes.change(make_change) }
-    var now = copy @value
-    make_change(edit now)
+  pub fn change(changed: fn(SavedBox) -> SavedBox) {
+    if earlier is some(boxes) { boxes.change(changed) }
+    now = changed(@value)
 
     // A track that couldn't be saved waits for play in its own box, since another tab may have
     // saved a newer one. And Start over puts the opening in place before it clears the help.
-    if now.line != @line.value or now.has_had_help != @help.value {
-      update(@line, now.line)
+    if now.track != @track.value or now.has_had_help != @help.value {
+      update(@track, now.track)
       update(@help, now.has_had_help)
     }
 

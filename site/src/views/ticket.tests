@@ -1,8 +1,8 @@
 import json
 import test_tabs { css, open_blank_tab, open_tab, wait }
 import ../levels
+import ../older_saves { OlderSave }
 import ../page_helpers { lay, open_older_save }
-import ../progress { Progress }
 
 with test_tabs
 
@@ -61,7 +61,7 @@ test "picking a piece doesn't send the train back to the flag" {
 
 test "finishing the only box that's left finishes the mountain" {
   others = levels.all[1..].map(level => level.id)
-  tab = open_older_save(json.encode(Progress { finished: others }))
+  tab = open_older_save(json.encode(OlderSave { finished: others }))
   lay(tab, "SDLLSLL")
   expect tab.is_visible("You've closed every railway on the mountain.")
 }
