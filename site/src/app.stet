@@ -1,10 +1,9 @@
-import router
 import widgets/dialog
 import widgets/toasts
 import widgets/tooltips
+import ./follow_link
 import ./game
 import ./keys
-import ./link { is_link, read_link }
 import ./progress { Progress }
 import ./views/copy_link { BrowserClipboard, Copier, CopyLink }
 import ./views/help { Help }
@@ -18,40 +17,22 @@ with Copier = BrowserClipboard {}
 
 // A box starts over only if the player has agreed, and no other tab has changed its track.
 claim before game.start_over() {
-  dialog.confirm returned true and game.catch_up returned false
+  dialog.confirm returned true and game.check_other_tabs returned :same_track
 }
 
 // Nor can a control go around that, and clear a box's help in what's saved.
 claim before Progress.start_over(_, _) { dialog.confirm returned true }
 
 // A link replaces nothing but a box's opening, unless the player has agreed to lose what's there.
-claim before game.lay_linked(_) {
+claim before follow_link.lay_linked(_) {
   game.shows_opening returned true
-    or (dialog.confirm returned true and game.catch_up returned false)
-}
-
-var is_opening_link = false
-
-task open_link {
-  (before_fragment, _) = router.url.cut('#')
-  (path, some(query)) = before_fragment.cut('?') else return
-  if not is_link(query) { return }
-  if read_link(query) is some(link) {
-    @is_opening_link = true
-    await game.follow_link(link)
-    @is_opening_link = false
-  } else {
-    // This stays until it's dismissed, since a link may open in a tab that nobody is looking at.
-    toasts.show("That link doesn't hold a track that can be laid.", kind: :error, duration: 0s)
-  }
-
-  router.replace(Href.on_this_site(path) else "/")
+    or (dialog.confirm returned true and game.check_other_tabs returned :same_track)
 }
 
 view Page() {
   <div
     class="page light"
-    class.opening-link={@is_opening_link}
+    class.opening-link={follow_link.is_opening_link}
     on.keydown={keys.press(event, strip.is_lifting)}
   >
     <header class="masthead">

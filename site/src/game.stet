@@ -1,11 +1,9 @@
 // The game in progress: the open box, its track, and the ways to change them.
 import extra/undo
-import widgets/dialog
 import ./bench { Bench, Cursor, Refusal }
 import ./change { Change }
 import ./level { Level }
 import ./levels
-import ./link { Link }
 import ./pieces { Piece }
 import ./progress { Progress, opening }
 import ./saves
@@ -13,9 +11,11 @@ import ./track { Track, build }
 
 const box_ids = levels.all.map(level => level.id)
 
-live saved = saves.store(on.news: follow_other_tab())
+live saved = saves.store(on.news: match_save())
 pub live finished_boxes = box_ids.filter(id => @saved.progress.of(id).has_tick)
 pub live starred_boxes = box_ids.filter(id => @saved.progress.of(id).has_star)
+
+pub type News = same_track | new_track
 
 // A track to undo or redo. If it had help, that comes back with it.
 pub data Step { track: Track, had_help: Bool }
@@ -48,6 +48,8 @@ fn saved_bench(progress: Progress, level: Level) -> Bench {
   Bench(progress.track_for(level), progress.of(level.id).is_helped)
 }
 
+pub fn shows_opening() -> Bool { @railway.pieces == @railway.level.opening }
+
 pub fn open_box(level: Level) {
   if level.id == @railway.level.id { return }
   @saved.change(progress => progress.open(level))
@@ -55,27 +57,19 @@ pub fn open_box(level: Level) {
 }
 
 // If this tab kept its own track and history, its next change would erase the other tab's work.
-fn follow_other_tab() {
+fn match_save() {
   theirs = saved_bench(@saved.progress, @railway.level)
   has_started_over = @is_helped and not theirs.is_helped
-  if theirs.track.pieces != @railway.pieces or has_started_over {
-    load(theirs)
-  } else if theirs.is_helped {
-    @current.count_as_helped()
-  }
+  if theirs.track.pieces != @railway.pieces or has_started_over { load(theirs) }
+  count_saved_help()
 }
 
-// News from another tab can come late.
-fn look_for_news() {
-  @saved.read_again()
-  follow_other_tab()
-}
-
-// Looks for news now, and says if it changed the track.
-pub fn catch_up() -> Bool {
+// Another tab's save can be heard of late, so this reads the storage again.
+pub fn check_other_tabs() -> News {
   shown = copy @railway.pieces
-  look_for_news()
-  @railway.pieces != shown
+  @saved.read_again()
+  match_save()
+  if @railway.pieces == shown { :same_track } else { :new_track }
 }
 
 fn load(bench: Bench) {
@@ -83,21 +77,23 @@ fn load(bench: Bench) {
   @history.clear()
 }
 
-// Saving takes in any news from another tab, which may replace the bench, so it comes first.
-fn change_to(track: Track) {
+// `had_help` is for a track that brings help with it, as one from Undo or a link may.
+fn change_to(track: Track, had_help: Bool) {
+  if had_help { @current.count_as_helped() }
+
+  // Saving takes in any news from another tab, which may replace the bench, so it comes first.
   next = @current.followed_by(track)
   @saved.change(progress => progress.record(track, next.is_helped))
   @current = next
-  if @saved.progress.of(track.level.id).is_helped { @current.count_as_helped() }
+  count_saved_help()
   if track.is_finished() { @saved.award_star(track) }
 }
 
-fn this_step() -> Step { Step { track: @railway, had_help: @is_helped } }
-
-fn return_to(step: Step) {
-  if step.had_help { @current.count_as_helped() }
-  change_to(step.track)
+fn count_saved_help() {
+  if @saved.progress.of(@railway.level.id).is_helped { @current.count_as_helped() }
 }
+
+fn this_step() -> Step { Step { track: @railway, had_help: @is_helped } }
 
 pub fn attempt(change: Change) {
   built = build(@railway.level, change.made_to(@railway.pieces)) catch fault {
@@ -109,13 +105,13 @@ pub fn attempt(change: Change) {
 }
 
 // This is one step to undo, if it changes anything.
-fn put_down(built: Track) {
+pub fn put_down(built: Track, had_help: Bool = false) {
   if built.pieces == @railway.pieces {
     move_cursor(:at_end)
     dismiss_repairs()
   } else {
     @history.record(this_step())
-    change_to(built)
+    change_to(built, had_help)
   }
 }
 
@@ -148,63 +144,12 @@ pub fn take_back() {
   attempt(:swap(:remove(@selected else (@railway.pieces.size - 1))))
 }
 
-pub action ask_to_start_over() {
-  skip if running
-
-  agrees = await dialog.confirm(
-    "Start this box over?",
-    accept: "Start over",
-    decline: "Keep my track",
-    is_destructive: true,
-  )
-  if agrees and not catch_up() { start_over() }
-}
-
-// The question is about the track that was on the table when it was asked.
-task withdraw_question {
-  restart on @railway
-
-  ask_to_start_over.stop()
-}
-
 // This is one step to undo, even if it leaves the same pieces.
 pub fn start_over() {
   level = copy @railway.level
   @history.record(this_step())
   @current = Bench(opening(level), false)
   @saved.change(progress => progress.start_over(level))
-}
-
-// Returns once the link is dealt with, whether or not its track was laid.
-pub fn follow_link(link: Link) {
-  open_box(link.track.level)
-  if @railway.pieces == link.track.pieces { return }
-  if shows_opening() {
-    lay_linked(link)
-    return
-  }
-
-  // Like Start over's, this question is withdrawn if the track that it's about changes.
-  shown = copy @railway
-  await race(() => await ask_to_replace(link), () => { await until @railway != shown })
-}
-
-fn shows_opening() -> Bool { @railway.pieces == @railway.level.opening }
-
-fn ask_to_replace(link: Link) {
-  agrees = await dialog.confirm(
-    "Replace your track with the link's?",
-    accept: "Replace",
-    decline: "Keep my track",
-    is_destructive: true,
-  )
-  if agrees and not catch_up() { lay_linked(link) }
-}
-
-// A link that isn't marked unaided may carry a track that had help, even past Start over.
-fn lay_linked(link: Link) {
-  if not link.is_unaided { @current.count_as_helped() }
-  put_down(link.track)
 }
 
 pub fn mend() {
@@ -226,17 +171,18 @@ pub fn is_astray(at: Size) -> Bool { @hint is some(:go_back(keep, _)) and at >= 
 
 pub fn undo_change() {
   var step = this_step()
-  if @history.undo(edit step) { return_to(step) }
+  if @history.undo(edit step) { change_to(step.track, step.had_help) }
 }
 
 pub fn redo_change() {
   var step = this_step()
-  if @history.redo(edit step) { return_to(step) }
+  if @history.redo(edit step) { change_to(step.track, step.had_help) }
 }
 
 // This looks for news first, or saving could bring some that hides the help again.
 fn ask_for_help(ask: fn(edit Bench)) {
-  look_for_news()
+  @saved.read_again()
+  match_save()
   ask(edit @current)
   box = copy @railway.level.id
   if @current.shows_help() { @saved.change(progress => progress.record_help(box)) }

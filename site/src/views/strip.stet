@@ -38,7 +38,7 @@ fn end_round(why: Str, focus: Size? = none) {
 }
 
 fn reorder(move: sortable.Move<Int>) {
-  if game.catch_up() {
+  if game.check_other_tabs() == :new_track {
     end_round(called_off)
     return
   }

@@ -2,6 +2,7 @@
 import icons { Icon }
 import ../game
 import ../pieces { Kind, Piece }
+import ../questions
 import ./piece_icon { PieceIcon }
 
 pub table label(piece: Piece) -> Str {
@@ -30,8 +31,8 @@ pub view Tray() {
         <Icon name={icons.delete}/>"Take back"
       </button>
       <button
-        disabled={game.railway.pieces == game.railway.level.opening and not game.is_helped}
-        on.click={game.ask_to_start_over()}
+        disabled={game.shows_opening() and not game.is_helped}
+        on.click={questions.ask_to_start_over()}
       >
         <Icon name={icons.package_open}/>"Start over"
       </button>
