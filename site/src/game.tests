@@ -5,8 +5,9 @@ import test_tabs { BrowserTab, css, open_tab, wait }
 import ./levels
 import ./older_saves { OlderSave }
 import ./page_helpers { can_earn, line, must_start_over, save_as_older_page, star_note }
-import ./pieces { row, spell }
+import ./pieces { Piece, row, spell }
 import ./repair
+import ./track { build }
 
 with test_tabs
 

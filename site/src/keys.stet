@@ -1,6 +1,8 @@
 // The keyboard's shortcuts. They leave the arrows alone, since those pan the table and move pieces.
 import widgets/shortcuts { Command }
+import ./editing
 import ./game
+import ./helping
 import ./pieces { Piece }
 
 pub type Action = lay(Piece) | take_back | undo | redo | hint | find_repair | peek | let_go
@@ -27,18 +29,18 @@ pub fn press(event: KeyEvent, is_lifting: Bool) {
   command = @listener.press(event, commands) else return
   if is_lifting and command is :lay(_) | :take_back | :undo | :redo { return }
   match command {
-    :lay(piece) => game.lay(piece)
-    :take_back => game.take_back()
+    :lay(piece) => editing.lay(piece)
+    :take_back => editing.take_back()
     :undo => game.undo_change()
     :redo => game.redo_change()
-    :hint => game.get_hint()
+    :hint => helping.get_hint()
     :find_repair => {
-      game.find_repairs()
+      helping.find_repairs()
 
       // The repair may be showing already, from when a piece was lifted.
-      if game.shown_repair is not none and not is_lifting { Window.focus("mend") }
+      if helping.shown_repair is not none and not is_lifting { Window.focus("mend") }
     }
-    :peek => game.toggle_lid()
-    :let_go => game.move_cursor(:at_end)
+    :peek => helping.toggle_lid()
+    :let_go => editing.move_cursor(:at_end)
   }
 }

@@ -1,5 +1,7 @@
 // Lets a player pick a piece on the table. The strip does the same for the keyboard.
+import ../editing
 import ../game
+import ../helping
 import ../laid { Laid }
 import ../scene/camera { Camera }
 import ../scene/label { Area }
@@ -8,10 +10,10 @@ import ../scene/track_model { deck, outline }
 const number_radius = 11.0
 
 // Messages name pieces by number, so the numbers show whenever a message does.
-pub live shows_numbers = game.selected is not none
-  or game.refusal is not none
-  or game.shown_repair is not none
-  or game.hint is some(:go_back(_, _))
+pub live shows_numbers = editing.selected is not none
+  or editing.refusal is not none
+  or helping.shown_repair is not none
+  or helping.hint is some(:go_back(_, _))
 
 pub fn number_area(piece: Laid, camera: Camera) -> Area {
   middle = camera.project(piece.along(0.5).at.raised(deck))
@@ -39,12 +41,12 @@ pub view Handles(camera: Camera) {
       id="handle-{at + 1}"
       class="handle"
       role="presentation"
-      class.selected={game.selected == at}
-      class.astray={game.is_astray(at)}
-      on.click={game.toggle_selection(at)}
+      class.selected={editing.selected == at}
+      class.astray={helping.is_astray(at)}
+      on.click={editing.toggle_selection(at)}
     >
       <path d={camera.outline(outline(piece))}/>
-      if game.is_astray(at) { <path class="cross" d={cross(piece, camera)}/> }
+      if helping.is_astray(at) { <path class="cross" d={cross(piece, camera)}/> }
       if @shows_numbers {
         <circle cx={middle.x} cy={middle.y} r={number_radius}/>
         <text x={middle.x} y={middle.y} dy="0.36em">"{at + 1}"</text>

@@ -1,7 +1,9 @@
 // The table, and the controls for looking at it.
 import extra/zoomable { Zoomable }
+import ../editing
 import ../explain { explain }
 import ../game
+import ../helping
 import ../scene/camera { Camera, Viewpoint }
 import ../scene/label { Area }
 import ./diorama { Diorama }
@@ -53,21 +55,21 @@ fn names_and_numbers() -> List<Area> {
 fn plans_to_show() -> List<Plan> {
   railway = game.railway
   var shown = List<Plan>()
-  if game.shows_lid { shown.push(Plan(:lid, railway.level.lid, railway, @camera)) }
+  if helping.shows_lid { shown.push(Plan(:lid, railway.level.lid, railway, @camera)) }
 
-  if game.shown_repair is some(repair) {
+  if helping.shown_repair is some(repair) {
     shown.push(Plan(:mended, repair.mended.pieces, railway, @camera))
   }
 
-  if game.hinted_piece is some(piece) {
+  if helping.hinted_piece is some(piece) {
     shown.push(Plan(:hinted, railway.pieces + [piece], railway, @camera))
   }
 
-  if game.considered is some(piece) and game.can_supply(piece) {
-    shown.push(Plan(:planned, game.row_with(piece), railway, @camera))
+  if editing.considered is some(piece) and editing.can_supply(piece) {
+    shown.push(Plan(:planned, editing.row_with(piece), railway, @camera))
   }
 
-  if game.refusal is some(refusal) {
+  if editing.refusal is some(refusal) {
     shown.push(Plan(:refused, refusal.change.made_to(railway.pieces), railway, @camera))
   }
 
@@ -116,7 +118,7 @@ pub view Stage() {
     </div>
   </section>
   <div class="refusal" role="alert">
-    if game.refusal is some(refusal) { <p>{explain(refusal.change, refusal.fault)}</p> }
+    if editing.refusal is some(refusal) { <p>{explain(refusal.change, refusal.fault)}</p> }
   </div>
 }
 

@@ -1,7 +1,9 @@
 // The track as a row of pieces, to pick from or to put in another order.
 import extra/sortable
+import ../editing
 import ../explain { explain }
 import ../game
+import ../helping
 import ../laid { Laid }
 import ../scene/color { height_color }
 import ./piece_icon { PieceIcon }
@@ -46,8 +48,8 @@ fn reorder(move: sortable.Move<Int>) {
   from = move.from.index
   var moved = copy @links
   move.apply(edit moved, link => link.id)
-  game.attempt(:move(from, move.to.index))
-  if game.refusal is some(refusal) {
+  editing.attempt(:move(from, move.to.index))
+  if editing.refusal is some(refusal) {
     reason = explain(refusal.change, refusal.fault)
     focus = if @is_dragged { none } else { some(from) }
     end_round(
@@ -62,7 +64,7 @@ fn reorder(move: sortable.Move<Int>) {
 pub view Strip() {
   <section class="strip" aria-label="The line">
     <div class="caption">
-      if game.selected is some(at) {
+      if editing.selected is some(at) {
         <Selection at={at}/>
       } else {
         <p>"Your line, from the flag. Pick a piece to swap it, or drag it to a new place."</p>
@@ -115,12 +117,14 @@ view LinkButton(link: Link) {
   <button
     id="piece-{link.at + 1}"
     class="plain link-piece"
-    class.astray={game.is_astray(link.at)}
+    class.astray={helping.is_astray(link.at)}
     aria-label={link.name()}
-    aria-description={if game.is_astray(link.at) { some("Crossed out by the hint") } else { none }}
-    aria-pressed={game.selected == link.at}
+    aria-description={
+      if helping.is_astray(link.at) { some("Crossed out by the hint") } else { none }
+    }
+    aria-pressed={editing.selected == link.at}
     style.background-color="{height_color(link.laid.high()).css()}"
-    on.click={game.toggle_selection(link.at)}
+    on.click={editing.toggle_selection(link.at)}
   >
     <PieceIcon piece={link.laid.piece}/>
     "{link.at + 1}"
@@ -132,19 +136,19 @@ view Selection(at: Size) {
   <div class="segmented">
     <button
       class="small"
-      aria-pressed={game.cursor == :instead_of(at)}
-      on.click={game.move_cursor(:instead_of(at))}
+      aria-pressed={editing.cursor == :instead_of(at)}
+      on.click={editing.move_cursor(:instead_of(at))}
     >
       "instead of {at + 1}"
     </button>
     <button
       class="small"
-      aria-pressed={game.cursor == :before(at)}
-      on.click={game.move_cursor(:before(at))}
+      aria-pressed={editing.cursor == :before(at)}
+      on.click={editing.move_cursor(:before(at))}
     >
       "before {at + 1}"
     </button>
-    <button class="small" on.click={game.move_cursor(:at_end)}>"at the end"</button>
+    <button class="small" on.click={editing.move_cursor(:at_end)}>"at the end"</button>
   </div>
-  <button class="small" on.click={game.take_back()}>"Take out {at + 1}"</button>
+  <button class="small" on.click={editing.take_back()}>"Take out {at + 1}"</button>
 }

@@ -1,5 +1,6 @@
 // The box of pieces, with a button for each way to lay one.
 import icons { Icon }
+import ../editing
 import ../game
 import ../pieces { Kind, Piece }
 import ../questions
@@ -27,7 +28,7 @@ pub view Tray() {
       for kind in Kind.all { <Compartment kind={kind}/> }
     </div>
     <div class="tools">
-      <button disabled={game.railway.pieces.is_empty()} on.click={game.take_back()}>
+      <button disabled={game.railway.pieces.is_empty()} on.click={editing.take_back()}>
         <Icon name={icons.delete}/>"Take back"
       </button>
       <button
@@ -56,12 +57,12 @@ view Compartment(kind: Kind) {
       <button
         class="plain piece"
         aria-label={label(piece)}
-        disabled={not game.can_supply(piece)}
-        on.click={game.lay(piece)}
-        on.pointerenter={if not event.touch { game.consider(piece) }}
-        on.pointerleave={game.stop_considering(piece)}
-        on.keyup={if event.key == "Tab" { game.consider(piece) }}
-        on.blur={game.stop_considering(piece)}
+        disabled={not editing.can_supply(piece)}
+        on.click={editing.lay(piece)}
+        on.pointerenter={if not event.touch { editing.consider(piece) }}
+        on.pointerleave={editing.stop_considering(piece)}
+        on.keyup={if event.key == "Tab" { editing.consider(piece) }}
+        on.blur={editing.stop_considering(piece)}
       >
         <PieceIcon piece={piece}/>
         <span>{label(piece)}</span>

@@ -2,25 +2,26 @@
 import icons { Icon }
 import ../explain { instructions, nothing_found, outcome, verdict }
 import ../game
+import ../helping
 import ../hint { Hint }
 import ../repair { Repair }
 import ./strip
 
 pub view Workshop() {
   <div class="workshop">
-    if game.hint is some(hint) {
+    if helping.hint is some(hint) {
       <Advice hint={hint}/>
     } else {
-      <button on.click={game.get_hint()}><Icon name={icons.lightbulb}/>"Get a hint"</button>
+      <button on.click={helping.get_hint()}><Icon name={icons.lightbulb}/>"Get a hint"</button>
     }
-    if game.shown_repair is some(repair) {
+    if helping.shown_repair is some(repair) {
       <Suggestion repair={repair}/>
     } else {
-      <button class="primary" on.click={game.find_repairs()}>
+      <button class="primary" on.click={helping.find_repairs()}>
         <Icon name={icons.wrench}/>"Find a repair"
       </button>
-      if game.repairs is not none { <p class="no-repair">{nothing_found(game.railway)}</p> }
-      <button aria-pressed={game.shows_lid} on.click={game.toggle_lid()}>
+      if helping.repairs is not none { <p class="no-repair">{nothing_found(game.railway)}</p> }
+      <button aria-pressed={helping.shows_lid} on.click={helping.toggle_lid()}>
         <Icon name={icons.eye}/>"Peek at the lid"
       </button>
     }
@@ -33,20 +34,20 @@ view Advice(hint: Hint) {
 
   <div class="advice">
     <p>{verdict(hint)}</p>
-    if game.hinted_piece is some(piece) { <p><strong>"Lay a {piece.noun} next."</strong></p> }
+    if helping.hinted_piece is some(piece) { <p><strong>"Lay a {piece.noun} next."</strong></p> }
     <div class="choices">
       if hint is :go_back(_, _) {
-        <button class="primary small" autofocus={@takes_focus} on.click={game.follow_hint()}>
+        <button class="primary small" autofocus={@takes_focus} on.click={helping.follow_hint()}>
           "Go back"
         </button>
-      } else if game.hinted_piece is none {
-        <button class="primary small" autofocus={@takes_focus} on.click={game.show_next_piece()}>
+      } else if helping.hinted_piece is none {
+        <button class="primary small" autofocus={@takes_focus} on.click={helping.show_next_piece()}>
           "Show the next piece"
         </button>
       } else {
-        <button class="primary small" autofocus on.click={game.follow_hint()}>"Lay it"</button>
+        <button class="primary small" autofocus on.click={helping.follow_hint()}>"Lay it"</button>
       }
-      <button class="small ghost" on.click={game.dismiss_hint()}>"Hide"</button>
+      <button class="small ghost" on.click={helping.dismiss_hint()}>"Hide"</button>
     </div>
   </div>
 }
@@ -54,12 +55,12 @@ view Advice(hint: Hint) {
 view Suggestion(repair: Repair) {
   // As with a hint, a lifted piece keeps the focus.
   var takes_focus = not strip.is_lifting
-  live count = game.repairs?.size else 0
+  live count = helping.repairs?.size else 0
   live said = instructions(repair.swaps, game.railway.pieces)
 
   <div class="suggestion">
     <h4>
-      if @count == 1 { "A repair" } else { "Repair {game.repair_index + 1} of {@count}" }
+      if @count == 1 { "A repair" } else { "Repair {helping.repair_index + 1} of {@count}" }
     </h4>
     <ul>
       for i, instruction in @said key i { <li>{instruction}</li> }
@@ -69,13 +70,13 @@ view Suggestion(repair: Repair) {
     }
     <p>{outcome(repair.mended)}</p>
     <div class="choices">
-      <button id="mend" class="primary small" autofocus={@takes_focus} on.click={game.mend()}>
+      <button id="mend" class="primary small" autofocus={@takes_focus} on.click={helping.mend()}>
         "Mend it"
       </button>
       if @count > 1 {
-        <button class="small" on.click={game.show_next_repair()}>"Another"</button>
+        <button class="small" on.click={helping.show_next_repair()}>"Another"</button>
       }
-      <button class="small ghost" on.click={game.dismiss_repairs()}>"Hide"</button>
+      <button class="small ghost" on.click={helping.dismiss_repairs()}>"Hide"</button>
     </div>
   </div>
 }
