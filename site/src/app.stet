@@ -33,7 +33,7 @@ view Page() {
   <div
     class="page light"
     class.opening-link={follow_link.is_opening_link}
-    on.keydown={keys.press(event, strip.is_lifting)}
+    on.keydown={keys.press(event)}
   >
     <header class="masthead">
       <h1>"Close the Mountain Railway"</h1>

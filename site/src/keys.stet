@@ -3,6 +3,7 @@ import widgets/shortcuts { Command }
 import ./editing
 import ./game
 import ./helping
+import ./lift
 import ./pieces { Piece }
 
 pub type Action = lay(Piece) | take_back | undo | redo | hint | find_repair | peek | let_go
@@ -25,9 +26,17 @@ pub const commands: List<Command<Action>> = [
 
 var listener = shortcuts.Listener()
 
-pub fn press(event: KeyEvent, is_lifting: Bool) {
+// A lifted piece keeps the keys, in two ways. No shortcut changes the track under it. And help that
+// appears leaves it the focus, or the key that's meant to drop it would press the help's button.
+fn is_held_back(command: Action) -> Bool {
+  lift.is_lifted and command is :lay(_) | :take_back | :undo | :redo
+}
+
+pub fn help_may_take_focus() -> Bool { not lift.is_lifted }
+
+pub fn press(event: KeyEvent) {
   command = @listener.press(event, commands) else return
-  if is_lifting and command is :lay(_) | :take_back | :undo | :redo { return }
+  if is_held_back(command) { return }
   match command {
     :lay(piece) => editing.lay(piece)
     :take_back => editing.take_back()
@@ -38,7 +47,7 @@ pub fn press(event: KeyEvent, is_lifting: Bool) {
       helping.find_repairs()
 
       // The repair may be showing already, from when a piece was lifted.
-      if helping.shown_repair is not none and not is_lifting { Window.focus("mend") }
+      if helping.shown_repair is not none and help_may_take_focus() { Window.focus("mend") }
     }
     :peek => helping.toggle_lid()
     :let_go => editing.move_cursor(:at_end)

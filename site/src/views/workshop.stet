@@ -4,8 +4,8 @@ import ../explain { instructions, nothing_found, outcome, verdict }
 import ../game
 import ../helping
 import ../hint { Hint }
+import ../keys
 import ../repair { Repair }
-import ./strip
 
 pub view Workshop() {
   <div class="workshop">
@@ -29,8 +29,7 @@ pub view Workshop() {
 }
 
 view Advice(hint: Hint) {
-  // A lifted piece keeps the focus, or the key that's meant to drop it would press a button here.
-  var takes_focus = not strip.is_lifting
+  var takes_focus = keys.help_may_take_focus()
 
   <div class="advice">
     <p>{verdict(hint)}</p>
@@ -45,6 +44,7 @@ view Advice(hint: Hint) {
           "Show the next piece"
         </button>
       } else {
+        // This replaces the button that was just pressed, so its focus isn't a lifted piece's.
         <button class="primary small" autofocus on.click={helping.follow_hint()}>"Lay it"</button>
       }
       <button class="small ghost" on.click={helping.dismiss_hint()}>"Hide"</button>
@@ -53,8 +53,7 @@ view Advice(hint: Hint) {
 }
 
 view Suggestion(repair: Repair) {
-  // As with a hint, a lifted piece keeps the focus.
-  var takes_focus = not strip.is_lifting
+  var takes_focus = keys.help_may_take_focus()
   live count = helping.repairs?.size else 0
   live said = instructions(repair.swaps, game.railway.pieces)
 

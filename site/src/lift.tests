@@ -1,9 +1,7 @@
 // What happens to a piece that's lifted in the strip, while other things go on.
 import test_tabs { BrowserTab, css, open_tab, wait }
-import ../keys
-import ../page_helpers {
-  announced, lay, line, must_start_over, save_unheard, saved_line, star_note,
-}
+import ./keys
+import ./page_helpers { announced, lay, line, must_start_over, save_unheard, saved_line, star_note }
 
 with test_tabs
 
@@ -29,7 +27,7 @@ test "a lift is called off when another tab takes out a piece" {
   expect line(tab) == "ULLSLL" and saved_line(tab, "first-climb") == "ULLSLL"
 }
 
-type Grip = space | click | mouse | finger
+type Means = space | click | mouse | finger
 
 const straight = "Piece 5, straight"
 const handle = "Move Piece 5, straight"
@@ -43,11 +41,11 @@ fn open_with_history() -> BrowserTab {
 }
 
 // Holds piece 5 where dropping it would make it piece 6, or else piece 4.
-fn lift(tab: BrowserTab, grip: Grip, goes_back: Bool = false) {
+fn lift_piece(tab: BrowserTab, means: Means, goes_back: Bool = false) {
   (neighbor, x) = if goes_back { (css("#piece-4"), 5.0) } else { (css("#piece-6"), 25.0) }
-  match grip {
+  match means {
     :space | :click => {
-      if grip == :space { tab.press_in(handle, "space") } else { tab.click(handle) }
+      if means == :space { tab.press_in(handle, "space") } else { tab.click(handle) }
       tab.press(if goes_back { "left" } else { "right" })
     }
     :mouse => {
@@ -66,8 +64,8 @@ fn lift(tab: BrowserTab, grip: Grip, goes_back: Bool = false) {
   expect tab.count(css(".lifted")) == 1
 }
 
-fn drop(tab: BrowserTab, grip: Grip) {
-  match grip {
+fn drop(tab: BrowserTab, means: Means) {
+  match means {
     :space | :click => tab.press("space")
     :mouse => tab.pointer_up()
     :finger => tab.finger_up()
@@ -76,15 +74,15 @@ fn drop(tab: BrowserTab, grip: Grip) {
 
 test "however a piece is lifted, no key changes the track until it's dropped" {
   set_time_limit(120s)
-  (tab, grip) = (open_with_history(), Grip.all[each(0..Grip.all.size)])
-  lift(tab, grip)
+  (tab, means) = (open_with_history(), Means.all[each(0..Means.all.size)])
+  lift_piece(tab, means)
   for key in ["l", "r", "s", "h", "u", "d", "backspace", "ctrl+z", "ctrl+shift+z", "p"] {
     tab.press(key)
     expect saved_line(tab, "first-climb") == "SULLSLLS" and tab.count(css(".refusal p")) == 0
   }
 
   expect tab.count(css(".ghosts-lid")) == 1
-  drop(tab, grip)
+  drop(tab, means)
   expect line(tab) == "SULLLSLS"
   tab.press("ctrl+z")
   expect line(tab) == "SULLSLLS"
@@ -92,19 +90,19 @@ test "however a piece is lifted, no key changes the track until it's dropped" {
 
 test "however a piece is lifted, any other change to the track calls that off" {
   set_time_limit(120s)
-  (tab, grip) = (open_with_history(), Grip.all[each(0..Grip.all.size)])
+  (tab, means) = (open_with_history(), Means.all[each(0..Means.all.size)])
   (button, expected): (Str?, Str) = each(
     (some("Take back"), "SULLSLL"),
     (some("Redo"), "SULLSLLSD"),
     (some("Box 2: The Last Gap"), "SLLLUUSDDLLLLLRRLRLL"),
     (none, "SULLSLLSD"),
   )
-  lift(tab, grip)
+  lift_piece(tab, means)
   if button is some(target) { tab.press_in(target, "enter") } else { lay(open_tab("/"), "D") }
   wait(100ms)
   expect tab.count(css(".lifted")) == 0 and line(tab) == expected
   tab.press("backspace")
-  drop(tab, grip)
+  drop(tab, means)
   expect line(tab) == expected[..expected.size - 1]
 }
 
@@ -134,7 +132,7 @@ test "a press that hasn't become a drag yet doesn't lift the piece's neighbor" {
 
 test "a drop moves nothing if the track has changed in a tab that this one hasn't heard from" {
   tab = open_with_history()
-  lift(tab, :space)
+  lift_piece(tab, :space)
   save_unheard(tab, "first-climb", "ULLSLLS")
   drop(tab, :space)
   expect line(tab) == "ULLSLLS" and saved_line(tab, "first-climb") == "ULLSLLS"
@@ -142,7 +140,7 @@ test "a drop moves nothing if the track has changed in a tab that this one hasn'
 
 test "after a lift is canceled or called off, the keys and the next lift work" {
   tab = open_with_history()
-  lift(tab, :space)
+  lift_piece(tab, :space)
   if each(true, false) {
     for key in ["escape", "backspace"] { tab.press(key) }
   } else {
@@ -150,7 +148,7 @@ test "after a lift is canceled or called off, the keys and the next lift work" {
     wait(100ms)
   }
 
-  lift(tab, :space)
+  lift_piece(tab, :space)
   drop(tab, :space)
   expect line(tab) == "SULLLSL" and tab.is_focused("Move Piece 6, straight")
 }
@@ -165,7 +163,7 @@ test "a piece can be moved when nothing can be saved" {
   tab = open_with_history()
   tab.set_storage_full(true)
   tab.press("d")
-  lift(tab, :space)
+  lift_piece(tab, :space)
   drop(tab, :space)
   expect line(tab) == "SULLLSLSD"
 }
@@ -174,7 +172,7 @@ test "a piece that's lifted can still be dropped after asking for a hint" {
   tab = open_tab("/")
   last = each("S", "U")
   lay(tab, last)
-  lift(tab, :space)
+  lift_piece(tab, :space)
   tab.press("g")
   expect tab.is_visible(if last == "S" { "Show the next piece" } else { "Go back" })
   drop(tab, :space)
@@ -204,7 +202,7 @@ test "no shortcut but Escape takes the keys from a lifted piece" {
   tab = open_tab("/")
   letters = each("SULLSLL", "SULLSLLU", "SULLSLLSDLLS")
   lay(tab, letters[7..])
-  lift(tab, each(Grip.space, Grip.mouse))
+  lift_piece(tab, each(Means.space, Means.mouse))
   focused = tab.name_of(css(":focus"))
   for command in keys.commands + keys.commands.reversed() {
     if command.id == :let_go { continue }
@@ -216,7 +214,7 @@ test "no shortcut but Escape takes the keys from a lifted piece" {
 test "a repair that came during a lift gets the focus from the next F, and not from the cancel" {
   tab = open_tab("/")
   lay(tab, "SDLLS")
-  lift(tab, :space)
+  lift_piece(tab, :space)
   for key in ["f", "escape"] { tab.press(key) }
   expect tab.is_focused(handle) and tab.is_visible("Mend it")
   tab.press("f")
@@ -225,7 +223,7 @@ test "a repair that came during a lift gets the focus from the next F, and not f
 
 test "a hint that came during a lift gets the focus from neither the cancel nor the next G" {
   tab = open_tab("/")
-  lift(tab, :space)
+  lift_piece(tab, :space)
   for key in ["g", "escape"] { tab.press(key) }
   expect line(tab) == "SULLSLL" and star_note(tab) == must_start_over and tab.is_focused(handle)
   expect tab.texts(css(".advice p")) == ["This line can still be finished, in 3 ways."]
@@ -237,7 +235,7 @@ test "a hint that came during a lift gets the focus from neither the cancel nor 
 
 test "a move in one box doesn't confuse the focus or the announcement in the next" {
   tab = open_tab("/")
-  lift(tab, :space)
+  lift_piece(tab, :space)
   drop(tab, :space)
   expect line(tab) == "SULLLSL"
   for target in ["Undo", "Box 2: The Last Gap"] { tab.click(target) }
@@ -267,14 +265,14 @@ test "a refused move is announced with its reason, and the next move as a drop" 
   expect announced(tab).contains("Piece 5 would be in the lake. Climb a step to bridge it.")
   expect announced(tab).contains("Piece 2, ramp up is back at 2 of 7")
   expect not announced(tab).contains("7 of 7")
-  lift(tab, :space)
+  lift_piece(tab, :space)
   drop(tab, :space)
   expect line(tab) == "SULLLSL" and announced(tab) == "Dropped Piece 5, straight, 6 of 7 in Pieces."
 }
 
 test "a lift that another tab calls off is announced as that" {
   tab = open_tab("/")
-  lift(tab, :space)
+  lift_piece(tab, :space)
   open_tab("/").click("Take back")
   wait(1s)
   expect announced(tab) == called_off
@@ -294,7 +292,7 @@ table outcome(ending: Ending) -> (Str, Str) {
   :change_unheard => ("ULLSLLS", called_off)
 }
 
-fn end_move(tab: BrowserTab, grip: Grip, ending: Ending) {
+fn end_move(tab: BrowserTab, means: Means, ending: Ending) {
   match ending {
     :dropped | :refused => {}
     :canceled => tab.press("escape")
@@ -304,7 +302,7 @@ fn end_move(tab: BrowserTab, grip: Grip, ending: Ending) {
   }
 
   wait(100ms)
-  if grip is :mouse | :finger or tab.count(css(".lifted")) == 1 { drop(tab, grip) }
+  if means is :mouse | :finger or tab.count(css(".lifted")) == 1 { drop(tab, means) }
   wait(100ms)
 }
 
@@ -312,14 +310,14 @@ fn strip_news(tab: BrowserTab) -> Text { tab.texts(css(".strip [aria-live]")).jo
 
 test "however a move ends, the strip says truly how, and nothing else on the way" {
   set_time_limit(120s)
-  (tab, grip) = (open_with_history(), Grip.all[each(0..Grip.all.size)])
+  (tab, means) = (open_with_history(), Means.all[each(0..Means.all.size)])
   ending = Ending.all[each(0..Ending.all.size)]
   (letters, news) = outcome(ending)
-  lift(tab, grip, goes_back: ending == :refused)
+  lift_piece(tab, means, goes_back: ending == :refused)
   aiming = strip_news(tab)
   always(
     () => strip_news(tab) == aiming or strip_news(tab) == news,
-    () => end_move(tab, grip, ending),
+    () => end_move(tab, means, ending),
   )
   expect line(tab) == letters and strip_news(tab) == news
   expect tab.count(css(".refusal p, .selected")) == if ending == :refused { 1 } else { 0 }
