@@ -85,7 +85,7 @@ function readOpenBox() {
     "left curve": "L", "right curve": "R", "straight": "S", "short straight": "s",
     "ramp up": "U", "ramp down": "D",
   };
-  const pieces = [...document.querySelectorAll(".link-piece")];
+  const pieces = [...document.querySelectorAll(".laid-piece")];
   const box = document.querySelector(".shelf [aria-pressed=true]");
   return {
     number: Number(box.textContent),

@@ -251,7 +251,7 @@ test "a refused move leaves another piece picked" {
   tab.press_in("Move Piece 2, ramp up", "space")
   for key in ["right", "right", "right", "right", "right", "space"] { tab.press(key) }
   expect tab.count(css(".refusal p")) == 1 and tab.is_focused("Move Piece 2, ramp up")
-  expect tab.texts(css(".link-piece[aria-pressed=true]")) == ["3"]
+  expect tab.texts(css(".laid-piece[aria-pressed=true]")) == ["3"]
   tab.press("s")
   expect tab.texts(css(".refusal p")) == ["Piece 5 would hang off the table."]
   expect line(tab) == "SULLSLL"

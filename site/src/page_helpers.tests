@@ -99,7 +99,7 @@ pub fn spares(tab: BrowserTab) -> Text { tab.texts(css(".spare")).join(" ") }
 
 // The track's pieces, as the strip lists them.
 pub fn line(tab: BrowserTab) -> Text {
-  names = List.filled_by(tab.count(css(".link-piece")), i => tab.name_of(css("#piece-{i + 1}")))
+  names = List.filled_by(tab.count(css(".laid-piece")), i => tab.name_of(css("#piece-{i + 1}")))
   spell(names.filter_map(name => Piece.all.first_where(piece => name.ends_with(", {piece.noun}"))))
 }
 

@@ -12,10 +12,10 @@ fn said(tab: BrowserTab) -> Text { tab.texts(css(".advice p")).join(" ") }
 
 // The numbers of the pieces that are crossed out, on which the table and the strip have to agree.
 fn crossed_out(tab: BrowserTab) -> List<Text> {
-  in_strip = tab.texts(css(".link-piece.astray"))
+  in_strip = tab.texts(css(".laid-piece.astray"))
   expect tab.texts(css(".handle.astray text")).sorted() == in_strip.sorted()
   expect tab.count(css(".handle .cross")) == in_strip.size
-  expect tab.texts(css(".link-piece[aria-description]")) == in_strip
+  expect tab.texts(css(".laid-piece[aria-description]")) == in_strip
   in_strip
 }
 

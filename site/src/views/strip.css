@@ -17,7 +17,7 @@
   .caption button { padding-inline: min(0.6rem, 1.6vw); font-size: min(0.8rem, 3.5vw); }
 }
 
-.link-piece {
+.laid-piece {
   --icon-width: 1.8rem;
   --icon-wood: #fffaf0;
   display: grid;
@@ -30,7 +30,7 @@
   font-weight: 700;
 }
 
-.link-piece[aria-pressed="true"] { box-shadow: 0 0 0 3px var(--blue); }
+.laid-piece[aria-pressed="true"] { box-shadow: 0 0 0 3px var(--blue); }
 
 .astray { position: relative; }
 
@@ -50,4 +50,4 @@
 /* Each handle goes under its piece, so that the longest line fits in one row. */
 .strip :global(ul) { gap: 0.2rem; }
 .strip :global(li) { flex-direction: column-reverse; gap: 0; padding: 0; border: 0; background: none; }
-.strip :global(li > button:not(.link-piece)) { width: 100%; min-width: 0; height: 1.25rem; min-height: 0; padding: 4px 5px; opacity: 0.6; }
+.strip :global(li > button:not(.laid-piece)) { width: 100%; min-width: 0; height: 1.25rem; min-height: 0; padding: 4px 5px; opacity: 0.6; }

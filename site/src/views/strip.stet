@@ -64,7 +64,7 @@ view Pieces() {
 view PieceButton(row: Row) {
   <button
     id="piece-{row.at + 1}"
-    class="plain link-piece"
+    class="plain laid-piece"
     class.astray={helping.is_astray(row.at)}
     aria-label={row.name()}
     aria-description={

@@ -119,15 +119,15 @@ test "on a phone, tapping the same spot twice picks a piece and lets go of it" {
   tab.visit("/?box=spiral&track=SLLLUSL")
   tab.scroll_by(css("h1"), 0.0, 200.0)
   wait(1s)
-  places = tab.bounding_boxes(css(".link-piece"))
+  places = tab.bounding_boxes(css(".laid-piece"))
   strip = tab.bounding_box(css(".strip"))
   for picked in ["2", ""] {
     tab.finger_down(css(".strip"), places[1].x - strip.x + 15.0, places[1].y - strip.y + 15.0)
     tab.finger_up()
     wait(700ms)
-    expect tab.texts(css(".link-piece[aria-pressed=true]")).join("") == picked
+    expect tab.texts(css(".laid-piece[aria-pressed=true]")).join("") == picked
     expect line(tab) == "SLLLUSL"
-    expect tab.bounding_boxes(css(".link-piece")) == places
+    expect tab.bounding_boxes(css(".laid-piece")) == places
   }
 }
 
@@ -149,14 +149,14 @@ test "at any width, no way of picking a piece or letting go moves the strip" {
   )
   for width in widths {
     tab.resize(width, 1200)
-    places = tab.bounding_boxes(css(".link-piece"))
+    places = tab.bounding_boxes(css(".laid-piece"))
     for step in [css("#piece-1"), css("#piece-28"), "before 28", "at the end", css("#handle-35")] {
       tab.click(step)
       expect caption_fits(tab)
-      expect (width, step, tab.bounding_boxes(css(".link-piece")) == places) == (width, step, true)
+      expect (width, step, tab.bounding_boxes(css(".laid-piece")) == places) == (width, step, true)
     }
 
     tab.press("escape")
-    expect tab.bounding_boxes(css(".link-piece")) == places
+    expect tab.bounding_boxes(css(".laid-piece")) == places
   }
 }
