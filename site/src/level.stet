@@ -46,8 +46,6 @@ pub const station_reach = 17
 pub fn Station.platform(self) -> Circle { Circle { x: @x, y: @y, radius: 7 } }
 
 pub fn Station.is_beside(self, laid: Laid) -> Bool {
-  // Nobody has to jump for a train, or to board one on a slope.
-  claim if result { laid.from.height == @height and laid.to.height == @height }
   claim result == passes(laid, self)
 
   laid.low() == @height
@@ -55,6 +53,7 @@ pub fn Station.is_beside(self, laid: Laid) -> Bool {
     and laid.comes_within(station_reach * 10, @platform().spot())
 }
 
+// Nobody has to jump for a train, or to board one on a slope.
 pub spec fn passes(laid: Laid, station: Station) -> Bool {
   laid.from.height == station.height
     and laid.to.height == station.height

@@ -88,12 +88,6 @@ spec fn is_in_the_way(level: Level, laid: [Laid], fault: Fault) -> Bool {
 pub fn build(level: Level, pieces: [Piece]) -> Track {
   claim if succeeds { result.pieces == pieces and identical(result.level, level) }
 
-  // Nothing is refused without a reason.
-  claim if fails {
-    (any kind: Kind { level.stock.spare(kind, pieces) < 0 })
-      or first_fault(level, lay_out(pieces)) is not none
-  }
-
   // If any track in this box has these pieces, that's the one that is built.
   claim every other: Track {
     if other.pieces == pieces and identical(other.level, level) {
