@@ -33,7 +33,11 @@ spec fn differ_only_in(box: Str, a: Progress, b: Progress) -> Bool {
   every id: Text { id == box or a.of(id) == b.of(id) }
 }
 
-pub fn Progress.open(edit self, level: Level) { @open_box = level.id }
+pub fn Progress.open(edit self, level: Level) {
+  claim @open_box == level.id and identical(@boxes, old @boxes)
+
+  @open_box = level.id
+}
 
 pub fn Progress.record(edit self, track: Track, had_help: Bool) {
   spec box = track.level.id
@@ -79,6 +83,7 @@ pub fn Progress.start_over(edit self, level: Level) {
   // Nothing that was built with help is left in the box, and no other box is touched.
   claim @of(level.id).letters == spell(level.opening) and not @of(level.id).is_helped
   claim differ_only_in(level.id, self, old self)
+  claim @of(level.id).has_star == (old self).of(level.id).has_star
 
   @record(opening(level), false)
   @boxes[level.id].is_helped = false

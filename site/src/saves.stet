@@ -62,7 +62,6 @@ pub fn progress_in(open_box: Text?, boxes: [SavedBox], older: Older) -> Progress
 
 // One box's keys. Each `pub fn` deals with all the earlier boxes, and then with this one.
 helper box_slots(box: Str, earlier: box_slots?, on.news) {
-  // Players' saves use this key, so it keeps the page's own word for a track.
   live track =
     storage.slot<SavedTrack?>("mountain-railway/{box}/line", none, on.outside_change: on.news())
 
